@@ -1,0 +1,20 @@
+# Notes
+
+## Open questions
+- **Does a hard link outside the folder count?** Files are recognized by identity, yet a sibling
+  folder never counts, and one file can have a name in each. For now it counts, since it's the very
+  file that's inside, and the report gives its other name.
+- **Are "her given processes" only the PIDs that she lists?** For now, yes. Their children aren't
+  checked unless they're listed too. Their ancestors are only read to name the application.
+- **Is a PID that doesn't exist one that "couldn't be inspected"?** For now, yes, since it may be a
+  typing mistake for the real holder.
+
+## Rules that must always hold
+1. Every hold that's found is released by a step of my checklist.
+2. No step is redundant: if I skip any one of them, some hold remains.
+3. I'm never told to quit an application if leaving the folder or closing documents would do.
+4. The folder is never declared free if something holds it, or if any process, or any part of the
+   folder, couldn't be inspected.
+5. A sibling folder with a similar name never counts.
+6. Renaming a file or the folder doesn't hide a hold.
+7. The program only looks. It changes no file and signals none of my processes.
