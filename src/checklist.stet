@@ -1,0 +1,84 @@
+// Chooses the gentlest steps that release a folder.
+import ./holds { FileId, Hold, Pid }
+
+pub type Action = leave | close(FileId) | quit
+pub data Step { application: Pid, action: Action }
+
+// What taking a step does. The claims judge the checklist by this, and the code doesn't use it.
+pub spec fn releases(step: Step, hold: Hold) -> Bool {
+  step.application == hold.application and match step.action {
+    :leave => hold.kind is :working_folder
+    :close(file) => file == hold.file and hold.kind is :open_file | :mapped_data
+    :quit => true
+  }
+}
+
+// Returns each step once, in the order of the holds that call for them.
+pub fn plan(holds: [Hold]) -> List<Step> {
+  // Every hold is covered.
+  claim every hold in holds {
+    any step in result { releases(step, hold) }
+  }
+
+  // No step is redundant: each releases a hold that no other step does.
+  claim every i in 0..result.size {
+    any hold in holds {
+      every j in 0..result.size { releases(result[j], hold) == (j == i) }
+    }
+  }
+
+  // An application is only quit if it has a hold that nothing gentler could release.
+  claim every step in result {
+    if step.action is :quit {
+      any hold in holds {
+        every other: Step { releases(other, hold) == (other == step) }
+      }
+    }
+  }
+
+  quitting = must_quit(holds)
+  steps = Set.of(holds.map(hold => step_for(hold, quitting))).keys()
+
+  // Each step was chosen for some hold, and a hold is released only by the step chosen for it.
+  prove every step in steps {
+    any hold in holds { step == step_for(hold, quitting) }
+  }
+
+  prove every step in steps {
+    every hold in holds { releases(step, hold) == (step == step_for(hold, quitting)) }
+  }
+
+  steps
+}
+
+fn gentlest_action(hold: Hold) -> Action {
+  match hold.kind {
+    :working_folder => :leave
+    :open_file | :mapped_data => :close(hold.file)
+    :output | :executable | :library | :root_folder => :quit
+  }
+}
+
+fn must_quit(holds: [Hold]) -> Set<Pid> {
+  claim every hold in holds {
+    if gentlest_action(hold) is :quit { result.has(hold.application) }
+  }
+
+  claim every application in result {
+    any hold in holds {
+      hold.application == application and gentlest_action(hold) is :quit
+    }
+  }
+
+  var applications = Set<Pid>()
+  for hold in holds {
+    if gentlest_action(hold) is :quit { applications.add(hold.application) }
+  }
+
+  applications
+}
+
+fn step_for(hold: Hold, quitting: Set<Pid>) -> Step {
+  action = if quitting.has(hold.application) { Action.quit } else { gentlest_action(hold) }
+  Step { application: hold.application, action }
+}
