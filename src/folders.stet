@@ -1,0 +1,96 @@
+// The folder that's being retired, and how to tell whether a file is in it.
+import file_details
+import file_trees
+import io
+import system
+import unix
+import ./holds { FileId }
+
+// The absolute path by which a process came to a file.
+pub type Name = current(Text) | deleted(Text) | unknown
+
+// Where a file is. Each `path` starts at the folder, which is itself "".
+pub type Place = at(path: Text) | also_named(path: Text, other: Text) | deleted_from(path: Text)
+
+pub data Unreadable { path: Text, reason: system.FsError }
+
+pub type Folder {
+  pub readonly path: Text,  // Absolute, with links resolved.
+  pub readonly unreadable: List<Unreadable> = [],
+  contents: Map<FileId, Text> = Map(),
+  devices: Set<Int> = Set(),
+}
+
+pub fn id_of(metadata: unix.Metadata) -> FileId {
+  FileId { device: metadata.device, inode: metadata.inode }
+}
+
+// Notes the identity of everything in the folder. Symbolic links inside it aren't followed.
+pub fn Folder.scan(path: Path) -> Folder {
+  top = io.Folder.open_to_read(path)
+  var folder = Folder { path: io.real_path(path) }
+  folder.add(id_of(file_details.metadata_of(top)), "")
+  file_trees.walk_in(top, entry => {
+    folder.visit(entry)
+    :enter
+  })
+
+  folder
+}
+
+fn Folder.visit(edit self, entry: file_trees.WalkEntry) {
+  path = system.decode_file_name(entry.relative_path)
+  match entry.event {
+    :found(_) => {
+      found = file_trees.metadata_of(entry) catch e {
+        @unreadable.push(Unreadable { path, reason: e.reason })
+        return
+      }
+
+      if found is some(metadata) { @add(id_of(metadata), path) }
+    }
+    :failed(reason) => @unreadable.push(Unreadable { path, reason })
+    :leaving(..) => {}
+  }
+}
+
+fn Folder.add(edit self, file: FileId, take path: Text) {
+  @contents[file] = path
+  @devices.add(file.device)
+}
+
+// Whether the file is on one of the folder's file systems. If it isn't, its name needn't be found.
+pub fn Folder.shares_device_with(self, file: FileId) -> Bool { @devices.has(file.device) }
+
+// Identity finds a file under any name. The name finds what the scan couldn't see: a file that was
+// deleted, or that arrived afterward.
+pub fn Folder.locate(self, file: FileId, name: Name) -> Place? {
+  // A file that the scan saw counts, whatever it's called now. Any other counts just if its path
+  // goes through the folder.
+  claim (result is not none)
+    == (@contents.has(file) or match name {
+      :current(path) | :deleted(path) => is_within(@path.bytes, path.bytes)
+      :unknown => false
+    })
+
+  if name is :current(path) and path_below(@path, path) is some(below) { return :at(below) }
+  if @contents.get(file) is some(scanned) {
+    return if name is :current(other) { :also_named(scanned, other) } else { :at(scanned) }
+  }
+
+  :deleted(path) = name else return none
+  :deleted_from(try path_below(@path, path))
+}
+
+// The folder's last name has to end where one of the path's does, so /shop-old isn't within /shop.
+spec fn is_within(folder: [u8], path: [u8]) -> Bool {
+  path.starts_with(folder)
+    and (path.size == folder.size or path[folder.size] == '/' or folder == "/".bytes)
+}
+
+fn path_below(folder: Str, path: Str) -> Text? {
+  claim (result is not none) == is_within(folder.bytes, path.bytes)
+
+  rest = try path.strip_prefix(folder)
+  if rest.is_empty() or folder == "/" { rest } else { rest.strip_prefix("/") }
+}
