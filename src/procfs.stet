@@ -1,0 +1,60 @@
+// The formats of the files in /proc. Each parser returns none for text that it doesn't understand.
+import ./holds { FileId, Pid }
+
+// A process's or a thread's `stat` file.
+pub data Stat {
+  name: Text,
+  has_ended: Bool,  // It's a zombie, which holds nothing.
+  parent: Pid?,
+  process_group: Int,
+  thread_count: Int,
+}
+
+// A line of a `maps` file. Memory that no file backs has inode 0.
+pub data Mapping { file: FileId, is_executable: Bool, path: Text }
+
+// The kernel's two parts of a device number.
+type Major = Int where 0 <= it < 1 << 12
+type Minor = Int where 0 <= it < 1 << 20
+
+pub fn parse_stat(text: Str) -> Stat? {
+  // A process chooses its own name, which may have spaces and parentheses in it.
+  (_, after_pid) = text.cut('(')
+  (name, after_name) = (try after_pid).cut_last(')')
+  fields = (try after_name).words().list()
+  [state, parent, process_group, ..] = fields else return none
+  thread_count = try fields.get(17)
+  Stat {
+    name,
+    has_ended: state is "Z" | "X",
+    parent: Pid.of(try parent.to_int()),
+    process_group: try process_group.to_int(),
+    thread_count: try thread_count.to_int(),
+  }
+}
+
+// Returns the process that a thread belongs to, from the thread's `status` file.
+pub fn parse_process_id(status: Str) -> Pid? {
+  (_, rest) = status.cut_text("\nTgid:")
+  digits = try (try rest).words().first()
+  Pid.of(try digits.to_int())
+}
+
+// Reads a line such as "7f00-7f10 r-xp 00002000 fe:00 247766    /usr/lib/libz.so".
+pub fn parse_mapping(line: Str) -> Mapping? {
+  [_, permissions, _, device, inode, ..] = line.words().list() else return none
+  Mapping {
+    // An inode has 64 bits, which a file's metadata also keeps in an Int.
+    file: FileId { device: try parse_device(device), inode: Int.wrap(try inode.to_u64()) },
+    is_executable: permissions.has('x'),
+    path: if line.find('/') is some(start) { line[start..].replace(`\012`, "\n") } else { "" },
+  }
+}
+
+// Packs MAJOR:MINOR as makedev(3) does, to match the device in a file's metadata.
+fn parse_device(text: Str) -> Int? {
+  (major_digits, minor_digits) = text.cut(':')
+  major = try Major.of(try major_digits.parse_digits(16))
+  minor = try Minor.of(try (try minor_digits).parse_digits(16))
+  ((minor >> 8) << 20) | (major << 8) | (minor & 0xff)
+}

@@ -1,0 +1,34 @@
+fn stat_line(name: Str, state: Str = "S", parent: Int = 7) -> Text {
+  "42 ({name}) {state} {parent} 40 5 0 -1 4194304 136 0 1 0 0 0 0 0 20 0 3 0 62806 2990080\n"
+}
+
+test "no name that a process chooses can confuse its stat" (name: Text) {
+  tricky = "{name}) Z 1 (\n"
+  expect parse_stat(stat_line(tricky))
+    == Stat { name: tricky, has_ended: false, parent: 7, process_group: 40, thread_count: 3 }
+}
+
+expect parse_stat(stat_line("cc", state: "Z"))?.has_ended == true
+expect parse_stat(stat_line("init", parent: 0)) is some(Stat { parent: none, .. })
+expect parse_stat("42 (cc) S 7 40") is none
+expect parse_stat("") is none
+
+expect parse_process_id("Name:\tTgid: 9\nTgid:\t42\nPid:\t43\n") == 42
+expect parse_process_id("Name:\tcc\n") is none
+
+test "a mapping's path keeps its spaces and line breaks" {
+  expect parse_mapping(`7f00-7f10 r-xp 00002000 fe:00 247766     /my  shop/a\012b.so `) == Mapping {
+    file: FileId { device: 65024, inode: 247766 },
+    is_executable: true,
+    path: "/my  shop/a\nb.so ",
+  }
+}
+
+test "the largest devices and inodes match a file's metadata" {
+  expect parse_mapping("0-1 r--s 0 103:12345 18446744073709551615 /a")?.file
+    == FileId { device: 0x1231_0345, inode: -1 }
+}
+
+expect parse_mapping("7f00-7f10 rw-p 00000000 00:00 0      [heap]")?.file.inode == 0
+expect parse_mapping("7f00-7f10 rw-p 00000000 1000:00 5 /a") is none
+expect parse_mapping("7f00-7f10 rw-p") is none
