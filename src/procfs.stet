@@ -1,4 +1,6 @@
-// The formats of the files in /proc. Each parser returns none for text that it doesn't understand.
+// Reads the files in /proc. Each parser returns none for text that it doesn't understand.
+import io
+import system
 import ./holds { FileId, Pid }
 
 // A process's or a thread's `stat` file.
@@ -17,7 +19,38 @@ pub data Mapping { file: FileId, is_executable: Bool, path: Text }
 type Major = Int where 0 <= it < 1 << 12
 type Minor = Int where 0 <= it < 1 << 20
 
-pub fn parse_stat(text: Str) -> Stat? {
+pub fn threads_of(process: Pid) -> List<Pid> {
+  path: Path = "/proc/{process}/task"
+  list_numbers(path).map(number => Pid.of(number) else fail io.error(path, :unsupported))
+}
+
+pub fn descriptors_of(thread: Pid) -> List<Int> { list_numbers("/proc/{thread}/fd") }
+
+pub fn process_of(thread: Pid) -> Pid {
+  path: Path = "/proc/{thread}/status"
+  parse_process_id(read_text(path)) else fail io.error(path, :unsupported)
+}
+
+pub fn stat_of(thread: Pid) -> Stat {
+  path: Path = "/proc/{thread}/stat"
+  parse_stat(read_text(path)) else fail io.error(path, :unsupported)
+}
+
+pub fn mappings_of(thread: Pid) -> List<Mapping> {
+  path: Path = "/proc/{thread}/maps"
+  text = read_text(path)
+  lines = text.split('\n').filter(line => not line.is_empty())
+  lines.map(line => parse_mapping(line) else fail io.error(path, :unsupported))
+}
+
+// These files have names in them, which needn't be UTF-8.
+fn read_text(path: Path) -> Text { system.decode_file_name(io.read(path)) }
+
+fn list_numbers(path: Path) -> List<Int> {
+  io.list_names(path).map(name => name.to_int() else fail io.error(path, :unsupported))
+}
+
+fn parse_stat(text: Str) -> Stat? {
   // A process chooses its own name, which may have spaces and parentheses in it.
   (_, after_pid) = text.cut('(')
   (name, after_name) = (try after_pid).cut_last(')')
@@ -34,14 +67,14 @@ pub fn parse_stat(text: Str) -> Stat? {
 }
 
 // Returns the process that a thread belongs to, from the thread's `status` file.
-pub fn parse_process_id(status: Str) -> Pid? {
+fn parse_process_id(status: Str) -> Pid? {
   (_, rest) = status.cut_text("\nTgid:")
   digits = try (try rest).words().first()
   Pid.of(try digits.to_int())
 }
 
 // Reads a line such as "7f00-7f10 r-xp 00002000 fe:00 247766    /usr/lib/libz.so".
-pub fn parse_mapping(line: Str) -> Mapping? {
+fn parse_mapping(line: Str) -> Mapping? {
   [_, permissions, _, device, inode, ..] = line.words().list() else return none
   Mapping {
     // An inode has 64 bits, which a file's metadata also keeps in an Int.

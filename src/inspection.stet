@@ -1,0 +1,93 @@
+// Finds what one process holds in a folder.
+import file_details
+import io
+import system
+import ./folders { Folder, Name, Place }
+import ./holds { FileId, Kind, Pid }
+import ./procfs
+
+pub data Sighting { kind: Kind, file: FileId, place: Place }
+
+// If there's a failure, the process may hold more than was sighted.
+pub data Inspection { sightings: List<Sighting>, failure: io.Error? }
+
+type Search {
+  folder: read Folder,
+  sightings: List<Sighting> = [],
+  examined: Set<(Kind, FileId)> = Set(),
+}
+
+pub fn inspect(process: Pid, folder: Folder) -> Inspection {
+  var search = Search { folder }
+  search.check_process(process) catch e {
+    return Inspection { sightings: search.sightings, failure: e }
+  }
+
+  Inspection { sightings: search.sightings, failure: none }
+}
+
+// A thread can have a working folder and descriptors of its own, and can outlive the main thread,
+// so each one is checked.
+fn Search.check_process(edit self, process: Pid) {
+  var has_checked_a_thread = false
+  for thread in procfs.threads_of(process) {
+    @check_thread(thread) catch e {
+      if is_running(thread) { fail e }
+      continue
+    }
+
+    // A thread that ended meanwhile may have shown only part of what its process holds.
+    has_checked_a_thread = has_checked_a_thread or is_running(thread)
+  }
+
+  if has_checked_a_thread { return }
+  stat = procfs.stat_of(process)
+  is_zombie = stat.has_ended and stat.thread_count <= 1
+  if not is_zombie { fail io.error("/proc/{process}/task", :changed) }
+}
+
+fn is_running(thread: Pid) -> Bool {
+  stat = procfs.stat_of(thread) catch e {
+    if io.exists("/proc/{thread}") { fail e }
+    return false
+  }
+
+  not stat.has_ended
+}
+
+// Goes on past a link that can't be followed, so that the checklist has all that can be found, and
+// fails at the end.
+fn Search.check_thread(edit self, thread: Pid) {
+  var failures = List<io.Error>()
+  @check_link(:executable, "/proc/{thread}/exe") catch e { failures.push(e) }
+  @check_link(:root_folder, "/proc/{thread}/root") catch e { failures.push(e) }
+  @check_link(:working_folder, "/proc/{thread}/cwd") catch e { failures.push(e) }
+  for descriptor in procfs.descriptors_of(thread) {
+    kind: Kind = if descriptor is 1 | 2 { :output } else { :open_file }
+    @check_link(kind, "/proc/{thread}/fd/{descriptor}") catch e { failures.push(e) }
+  }
+
+  if failures.first() is some(failure) { fail failure }
+}
+
+// The kernel follows these links to the file itself, even one that has no name left.
+fn Search.check_link(edit self, kind: Kind, link: Path) {
+  file = identify(link.any_links()) else return  // It was closed since it was listed.
+  if @examined.has((kind, file)) or not @folder.shares_device_with(file) { return }
+  path = io.real_path(link.any_links()) catch _ { return @examine(kind, file, :unknown) }
+  @examine(kind, file, name_of(file, path))
+}
+
+fn Search.examine(edit self, kind: Kind, file: FileId, name: Name) {
+  @examined.add((kind, file))
+  if @folder.locate(file, name) is some(place) { @sightings.push(Sighting { kind, file, place }) }
+}
+
+fn identify(path: Path) -> FileId? { folders.id_of(try file_details.metadata(path, true)) }
+
+// The kernel gives a file's path as its holder sees it. If the holder is in a container, that path
+// may mean another file here. One that can't be checked is believed.
+fn name_of(file: FileId, path: Str) -> Name {
+  found = identify(system.any_path(path)) catch _ { return :current(path) }
+  if found == file { :current(path) } else { :unknown }
+}
