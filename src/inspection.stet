@@ -15,6 +15,7 @@ type Search {
   folder: read Folder,
   sightings: List<Sighting> = [],
   examined: Set<(Kind, FileId)> = Set(),
+  has_checked_memory: Bool = false,
 }
 
 pub fn inspect(process: Pid, folder: Folder) -> Inspection {
@@ -62,6 +63,10 @@ fn Search.check_thread(edit self, thread: Pid) {
   @check_link(:executable, "/proc/{thread}/exe") catch e { failures.push(e) }
   @check_link(:root_folder, "/proc/{thread}/root") catch e { failures.push(e) }
   @check_link(:working_folder, "/proc/{thread}/cwd") catch e { failures.push(e) }
+  if not @has_checked_memory {
+    @check_memory(thread) catch e { failures.push(e) }
+  }
+
   for descriptor in procfs.descriptors_of(thread) {
     kind: Kind = if descriptor is 1 | 2 { :output } else { :open_file }
     @check_link(kind, "/proc/{thread}/fd/{descriptor}") catch e { failures.push(e) }
@@ -78,12 +83,34 @@ fn Search.check_link(edit self, kind: Kind, link: Path) {
   @examine(kind, file, name_of(file, path))
 }
 
+// A file is mapped in several parts, and is a library if any of them is code.
+fn Search.check_memory(edit self, thread: Pid) {
+  mappings = procfs.mappings_of(thread).filter(mapping => mapping.file.inode != 0)
+  for (mapped, path), parts in mappings.group_by(mapping => (mapping.file, mapping.path)) {
+    file = identify_mapped(mapped, path)
+    if @examined.has((:executable, file)) { continue }
+    kind: Kind = if parts.any(part => part.is_executable) { :library } else { :mapped_data }
+    @examine(kind, file, name_of(file, path))
+  }
+
+  // Threads share their memory, so once is enough, unless this one let go of it meanwhile.
+  executable: Path = "/proc/{thread}/exe"
+  @has_checked_memory = identify(executable.any_links()) is not none
+}
+
 fn Search.examine(edit self, kind: Kind, file: FileId, name: Name) {
   @examined.add((kind, file))
   if @folder.locate(file, name) is some(place) { @sightings.push(Sighting { kind, file, place }) }
 }
 
 fn identify(path: Path) -> FileId? { folders.id_of(try file_details.metadata(path, true)) }
+
+// On Btrfs and overlayfs, a mapping's device isn't the one in its file's metadata. Only root may
+// follow the links in map_files, so ask the path, and believe it if it has the same inode.
+fn identify_mapped(mapped: FileId, path: Str) -> FileId {
+  found = identify(system.any_path(path)) catch _ { return mapped }
+  if found is some(file) and file.inode == mapped.inode { file } else { mapped }
+}
 
 // The kernel gives a file's path as its holder sees it. If the holder is in a container, that path
 // may mean another file here. One that can't be checked is believed.

@@ -22,15 +22,23 @@ fn server_in(folder: Str) -> FakeProcess {
     root_folder: folder,
     working_folder: "{folder}/src",
     descriptors: [(1, "{folder}/log"), (2, "{folder}/log"), (3, "{folder}/notes.md")],
+    mappings: [
+      ("r-xp", "{folder}/server"),
+      ("r--p", "{folder}/plugin.so"),
+      ("r-xp", "{folder}/plugin.so"),
+      ("rw-s", "{folder}/data.db"),
+    ],
   }
 }
 
-test "each kind of link into the folder is found, once" {
+test "each kind of hold is found, once" {
   start(server_in("/shop"))
   expect held_by(10) == [
     (:executable, :at("server")),
     (:root_folder, :at("")),
     (:working_folder, :at("src")),
+    (:library, :at("plugin.so")),
+    (:mapped_data, :at("data.db")),
     (:output, :at("log")),
     (:open_file, :at("notes.md")),
   ]
@@ -66,8 +74,14 @@ test "a zombie holds nothing, though only root may list its descriptors" {
 
 test "any part that's denied is a failure" {
   start(server_in("/shop-old"))
-  Fs.denied = ["/proc/10/{each("task", "stat", "exe", "root", "cwd", "fd", "fd/3")}"]
+  Fs.denied = ["/proc/10/{each("task", "stat", "exe", "root", "cwd", "maps", "fd", "fd/3")}"]
   expect inspect_shop(10).failure?.reason == :denied
+}
+
+test "a mapping that can't be understood is a failure" {
+  start(FakeProcess { pid: 10 })
+  io.save("/proc/10/maps", "a new format\n")
+  expect inspect_shop(10).failure?.reason == :unsupported
 }
 
 test "one link that can't be followed doesn't hide the next" {

@@ -25,6 +25,7 @@ pub data FakeProcess {
   working_folder: Text = "/",
   root_folder: Text = "/",
   descriptors: List<(Int, Text)> = [],
+  mappings: List<(Text, Text)> = [],  // Permissions and paths.
 }
 
 pub fn start(fake: FakeProcess) {
@@ -42,11 +43,19 @@ pub fn start(fake: FakeProcess) {
     "{pid} ({fake.name}) {fake.state} {family} {unused}{fake.thread_count}\n",
   )
   io.save("/proc/{pid}/status", "Name:\tfake\nTgid:\t{process}\n")
+  lines = fake.mappings.map(((permissions, path)) => mapping_line(permissions, path))
+  io.save("/proc/{pid}/maps", lines.join("") + "0-1 rw-p 0 00:00 0    [stack]\n")
 
   link("/proc/{pid}/exe", fake.executable else "/bin/{fake.name}")
   link("/proc/{pid}/cwd", fake.working_folder)
   link("/proc/{pid}/root", fake.root_folder)
   for (descriptor, path) in fake.descriptors { link("/proc/{pid}/fd/{descriptor}", path) }
+}
+
+// As on Btrfs, the device isn't the one in the file's metadata.
+fn mapping_line(permissions: Str, path: Str) -> Text {
+  metadata = file_details.metadata(system.any_path(path), true) else panic("a mapped file exists")
+  "0-1 {permissions} 0 fff:ff {metadata.inode}    {path}\n"
 }
 
 fn link(at: Path, target: Str) {
