@@ -60,7 +60,7 @@ fn is_running(thread: Pid) -> Bool {
 // fails at the end.
 fn Search.check_thread(edit self, thread: Pid) {
   var failures = List<io.Error>()
-  @check_link(:executable, "/proc/{thread}/exe") catch e { failures.push(e) }
+  @check_link(:executable, procfs.executable_link(thread)) catch e { failures.push(e) }
   @check_link(:root_folder, "/proc/{thread}/root") catch e { failures.push(e) }
   @check_link(:working_folder, "/proc/{thread}/cwd") catch e { failures.push(e) }
   if not @has_checked_memory {
@@ -94,8 +94,7 @@ fn Search.check_memory(edit self, thread: Pid) {
   }
 
   // Threads share their memory, so once is enough, unless this one let go of it meanwhile.
-  executable: Path = "/proc/{thread}/exe"
-  @has_checked_memory = identify(executable.any_links()) is not none
+  @has_checked_memory = identify(procfs.executable_link(thread)) is not none
 }
 
 fn Search.examine(edit self, kind: Kind, file: FileId, name: Name) {

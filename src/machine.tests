@@ -19,6 +19,7 @@ pub data FakeProcess {
   thread_of: Int? = none,
   parent: Int = 1,
   process_group: Int? = none,  // By default it leads its own.
+  control_group: Text = "/session.scope",
   state: Text = "S",
   thread_count: Int = 1,
   executable: Text? = none,  // By default it's in /bin, under the process's name.
@@ -43,6 +44,7 @@ pub fn start(fake: FakeProcess) {
     "{pid} ({fake.name}) {fake.state} {family} {unused}{fake.thread_count}\n",
   )
   io.save("/proc/{pid}/status", "Name:\tfake\nTgid:\t{process}\n")
+  io.save("/proc/{pid}/cgroup", "0::{fake.control_group}\n")
   lines = fake.mappings.map(((permissions, path)) => mapping_line(permissions, path))
   io.save("/proc/{pid}/maps", lines.join("") + "0-1 rw-p 0 00:00 0    [stack]\n")
 

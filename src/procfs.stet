@@ -43,6 +43,16 @@ pub fn mappings_of(thread: Pid) -> List<Mapping> {
   lines.map(line => parse_mapping(line) else fail io.error(path, :unsupported))
 }
 
+// This is only for comparing. It's empty if the kernel was built without control groups.
+pub fn control_groups_of(process: Pid) -> Text {
+  read_text("/proc/{process}/cgroup") catch io.Error { reason: :missing, .. } { "" }
+}
+
+pub fn executable_link(thread: Pid) -> Path {
+  link: Path = "/proc/{thread}/exe"
+  link.any_links()
+}
+
 // These files have names in them, which needn't be UTF-8.
 fn read_text(path: Path) -> Text { system.decode_file_name(io.read(path)) }
 

@@ -1,0 +1,61 @@
+// Decides which application owns a process. Linux doesn't record that, so it's inferred. In doubt,
+// a process is an application of its own, since quitting too much is the worse advice.
+import io
+import ./holds { Pid }
+import ./procfs
+
+pub data Process { pid: Pid, name: Text }
+
+data Relative {
+  process: Process,
+  program: Text,
+  parent: Pid?,
+  process_group: Int,
+  control_groups: Text,
+}
+
+// These programs start applications, and don't own them.
+const launchers: List<Text> = [
+  "sh", "ash", "bash", "busybox", "csh", "dash", "fish", "ksh", "mksh", "nu", "tcsh", "zsh",
+  "init", "systemd", "login", "sshd", "screen", "tmux",
+  "gnome-shell", "plasmashell", "cinnamon", "mate-panel", "xfce4-panel", "xfce4-session",
+]
+
+// Returns the main process of the application, which is the process itself or an ancestor.
+pub fn owner_of(process: Process) -> Process {
+  var owner = look_up(process.pid) catch _ { return process }
+  var visited = Set.of([process.pid])  // If PIDs are reused meanwhile, parents could form a loop.
+  while owner.parent is some(pid) and not visited.has(pid) {
+    parent = look_up(pid) catch _ { break }
+    if not is_helper(owner, parent) { break }
+    visited.add(pid)
+    owner = parent
+  }
+
+  owner.process
+}
+
+// A shell gives each job a process group, and a desktop gives each application a control group.
+fn is_helper(child: Relative, parent: Relative) -> Bool {
+  is_launcher = parent.process.pid == 1 or launchers.has(parent.program)
+  not is_launcher
+    and child.process_group == parent.process_group
+    and child.control_groups == parent.control_groups
+}
+
+fn look_up(pid: Pid) -> Relative {
+  stat = procfs.stat_of(pid)
+  Relative {
+    process: Process { pid, name: stat.name },
+    program: program_of(pid) else stat.name,
+    parent: stat.parent,
+    process_group: stat.process_group,
+    control_groups: procfs.control_groups_of(pid),
+  }
+}
+
+// A shell that runs a script is named after the script, so its executable is the better guide.
+fn program_of(pid: Pid) -> Text? {
+  path = io.real_path(procfs.executable_link(pid)) catch _ { return none }
+  path.cut_last('/').1
+}
