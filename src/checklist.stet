@@ -13,22 +13,22 @@ pub spec fn releases(step: Step, hold: Hold) -> Bool {
   }
 }
 
-// Returns each step once, in the order of the holds that call for them.
-pub fn plan(holds: [Hold]) -> List<Step> {
+// Returns each step with the holds that call for it.
+pub fn plan(holds: [Hold]) -> Map<Step, List<Hold>> {
   // Every hold is covered.
   claim every hold in holds {
-    any step in result { releases(step, hold) }
+    any step, reasons in result { releases(step, hold) and reasons.has(hold) }
   }
 
   // No step is redundant: each releases a hold that no other step does.
-  claim every i in 0..result.size {
+  claim every step, _ in result {
     any hold in holds {
-      every j in 0..result.size { releases(result[j], hold) == (j == i) }
+      every other, _ in result { releases(other, hold) == (other == step) }
     }
   }
 
   // An application is only quit if it has a hold that nothing gentler could release.
-  claim every step in result {
+  claim every step, _ in result {
     if step.action is :quit {
       any hold in holds {
         every other: Step { releases(other, hold) == (other == step) }
@@ -37,14 +37,14 @@ pub fn plan(holds: [Hold]) -> List<Step> {
   }
 
   quitting = must_quit(holds)
-  steps = Set.of(holds.map(hold => step_for(hold, quitting))).keys()
+  steps = holds.group_by(hold => step_for(hold, quitting))
 
   // Each step was chosen for some hold, and a hold is released only by the step chosen for it.
-  prove every step in steps {
+  prove every step, _ in steps {
     any hold in holds { step == step_for(hold, quitting) }
   }
 
-  prove every step in steps {
+  prove every step, _ in steps {
     every hold in holds { releases(step, hold) == (step == step_for(hold, quitting)) }
   }
 

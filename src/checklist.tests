@@ -4,10 +4,10 @@ const notes = FileId { device: 1, inode: 10 }
 const budget = FileId { device: 1, inode: 11 }
 
 fn held(application: Pid, kind: Kind, file: FileId = notes) -> Hold {
-  Hold { application, process: application, kind, file }
+  Hold { application, process: application, kind, file, place: :at("") }
 }
 
-fn actions(holds: [Hold]) -> List<Action> { plan(holds).map(step => step.action) }
+fn actions(holds: [Hold]) -> List<Action> { plan(holds).keys().map(step => step.action) }
 
 test "nothing held needs no steps" { expect plan([]).is_empty() }
 
@@ -27,6 +27,6 @@ test "an application that has to quit gets no other step" {
 }
 
 test "quitting one application releases nothing for another" {
-  expect plan([held(1, :library), held(2, :open_file)])
+  expect plan([held(1, :library), held(2, :open_file)]).keys()
     == [Step { application: 1, action: :quit }, Step { application: 2, action: :close(notes) }]
 }

@@ -4,13 +4,10 @@ import file_trees
 import io
 import system
 import unix
-import ./holds { FileId }
+import ./holds { FileId, Place }
 
 // The absolute path by which a process came to a file.
 pub type Name = current(Text) | deleted(Text) | unknown
-
-// Where a file is. Each `path` starts at the folder, which is itself "".
-pub type Place = at(path: Text) | also_named(path: Text, other: Text) | deleted_from(path: Text)
 
 pub data Unreadable { path: Text, reason: system.FsError }
 

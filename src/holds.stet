@@ -5,6 +5,9 @@ pub type Pid = Int where it >= 1, "must be a process ID, which is 1 or more"
 // What a file is to the kernel, whatever its names are.
 pub data FileId { device: Int, inode: Int }
 
+// Where a file is. Each `path` starts at the folder, which is itself "".
+pub type Place = at(path: Text) | also_named(path: Text, other: Text) | deleted_from(path: Text)
+
 pub type Kind =
   | working_folder
   | open_file
@@ -19,4 +22,5 @@ pub data Hold {
   process: Pid,
   kind: Kind,
   file: FileId,
+  place: Place,
 }

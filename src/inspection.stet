@@ -2,8 +2,8 @@
 import file_details
 import io
 import system
-import ./folders { Folder, Name, Place }
-import ./holds { FileId, Kind, Pid }
+import ./folders { Folder, Name }
+import ./holds { FileId, Kind, Pid, Place }
 import ./procfs
 
 pub data Sighting { kind: Kind, file: FileId, place: Place }
