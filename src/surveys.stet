@@ -1,0 +1,81 @@
+// Inspects all the given processes, and decides whether the folder is free.
+import io
+import ./applications { Process }
+import ./folders { Folder, Unreadable }
+import ./holds { Hold, Pid }
+import ./inspection { inspect }
+import ./procfs
+
+pub type Verdict = free | in_use | unknown
+
+pub data Survey {
+  folder: Text,
+  process_count: Int,
+  holds: List<Hold> = [],
+  uninspected: List<(Pid, io.Error)> = [],
+  unreadable: List<Unreadable> = [],
+  names: Map<Pid, Text> = Map(),  // Of each process above, and of its application.
+}
+
+pub fn Survey.is_complete(self) -> Bool { @uninspected.is_empty() and @unreadable.is_empty() }
+
+pub fn Survey.verdict(self) -> Verdict {
+  if not @holds.is_empty() { :in_use } else if @is_complete() { :free } else { :unknown }
+}
+
+// A thread's ID stands for its process. An ID that can't be looked up is kept, for its inspection
+// to say why.
+pub fn distinct_processes(given: [Pid]) -> List<Pid> {
+  Set.of(given.map(id => procfs.process_of(id) catch _ { id })).keys()
+}
+
+pub fn conduct(folder: Folder, processes: [Pid]) -> Survey {
+  claim every pid in processes { inspect(pid, _) called }
+
+  // The folder is free just if all of it was read, and each inspection finished and found nothing.
+  claim (result.verdict() is :free)
+    == (folder.unreadable.is_empty() and every inspect(_, _) returned found {
+      found.failure is none and found.sightings.is_empty()
+    })
+
+  // Nothing that an inspection found is dropped, even if that inspection then failed.
+  claim every inspect(pid, _) returned found {
+    every sighting in found.sightings {
+      any hold in result.holds {
+        hold.process == pid and hold.kind == sighting.kind and hold.file == sighting.file
+      }
+    }
+  }
+
+  var holds = List<Hold>(), uninspected = List<(Pid, io.Error)>(), names = Map<Pid, Text>()
+  for pid in processes {
+    process = Process { pid, name: name_of(pid) }
+    owner = applications.owner_of(process)
+    names[pid] = process.name
+    names[owner.pid] = owner.name
+
+    found = inspect(pid, folder)
+    if found.failure is some(failure) { uninspected.push((pid, failure)) }
+    holds.append(found.sightings.map(sighting => Hold {
+      application: owner.pid,
+      process: pid,
+      kind: sighting.kind,
+      file: sighting.file,
+      place: sighting.place,
+    }))
+  }
+
+  Survey {
+    folder: folder.path,
+    process_count: processes.size,
+    holds,
+    uninspected,
+    unreadable: folder.unreadable,
+    names,
+  }
+}
+
+fn name_of(pid: Pid) -> Text {
+  stat = procfs.stat_of(pid) catch _ { return "unknown process" }
+  stat.name
+}

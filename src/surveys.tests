@@ -1,0 +1,39 @@
+import file_details
+import ./machine { FakeProcess, start }
+
+with Fs, Disk, FileInfo, FileControl = machine.disk()
+
+table Role  | pid: Pid {
+  bystander | 10
+  holder    | 11
+  secretive | 12
+  absent    | 13
+}
+
+fn start_each_role() {
+  start(FakeProcess { pid: Role.bystander.pid, working_folder: "/shop-old" })
+  start(FakeProcess { pid: Role.holder.pid, working_folder: "/shop" })
+  start(FakeProcess { pid: Role.secretive.pid })
+  Fs.denied = ["/proc/{Role.secretive.pid}/fd"]
+}
+
+test "the folder is free only among bystanders, in any order" {
+  start_each_role()
+  roles = [each(Role.all), each(Role.all)]
+  survey = conduct(Folder.scan("/shop"), roles.map(role => role.pid))
+  expect (survey.verdict() is :free) == roles.all(role => role is :bystander)
+  expect (survey.verdict() is :in_use) == roles.has(:holder)
+  expect survey.is_complete() == roles.all(role => role is :bystander | :holder)
+}
+
+test "a folder that can't all be read isn't free" {
+  start_each_role()
+  file_details.chmod("/shop/src", each(0, 0o400))
+  expect conduct(Folder.scan("/shop"), [Role.bystander.pid]).verdict() == :unknown
+}
+
+test "a process counts once, however it's given" {
+  start(FakeProcess { pid: 10 })
+  start(FakeProcess { pid: 11, thread_of: 10 })
+  expect distinct_processes([11, 10, 99, 10]) == [10, 99]
+}
