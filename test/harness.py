@@ -1,0 +1,68 @@
+"""Starts real processes that hold things, and runs the built program on just those."""
+import ctypes
+import os
+import signal
+import subprocess
+import sys
+import tempfile
+import unittest
+from pathlib import Path
+
+PROGRAM = os.path.abspath(os.environ["PROGRAM"])
+PR_CAPBSET_DROP = 24
+
+# A holder calls ready() once it holds its files, and ends when its input closes.
+HOLDER = """
+import ctypes, mmap, os, sys, threading
+libc = ctypes.CDLL(None)
+libc.prctl(15, b"editor")  # PR_SET_NAME
+def ready():
+    print(os.getpid(), flush=True)
+    sys.stdin.read()
+    os._exit(0)
+"""
+
+
+def drop_capabilities():
+    """Makes the program meet an ordinary user's refusals, even if root runs the tests."""
+    libc = ctypes.CDLL(None)
+    for capability in range(64):
+        libc.prctl(PR_CAPBSET_DROP, capability, 0, 0, 0)
+
+
+class ShopTest(unittest.TestCase):
+    """Runs each test beside the folders shop and shop-old."""
+
+    def setUp(self):
+        top = tempfile.TemporaryDirectory(dir=os.getcwd())
+        self.addCleanup(top.cleanup)
+        self.addCleanup(os.chdir, os.getcwd())
+        os.chdir(top.name)
+        for folder in "shop", "shop-old":
+            Path(folder, "src").mkdir(parents=True)
+            Path(folder, "notes").write_text("notes\n")
+
+    def spawn(self, *command, **options):
+        process = subprocess.Popen(
+            command, stdin=subprocess.PIPE, stdout=subprocess.PIPE, start_new_session=True,
+            preexec_fn=drop_capabilities, **options)
+        self.addCleanup(process.communicate)
+        self.addCleanup(os.killpg, process.pid, signal.SIGKILL)
+        return process
+
+    def hold(self, code):
+        """Runs Python code in a new application, and returns the PID that reported ready."""
+        process = self.spawn(sys.executable, "-c", f"{HOLDER}\n{code}\nready()")
+        return int(process.stdout.readline())
+
+    def check(self, pids, exit_code, steps, folder="shop", **options):
+        """Expects exactly these steps, and returns the report."""
+        result = subprocess.run(
+            [PROGRAM, folder, *map(str, pids)], capture_output=True, encoding="utf-8",
+            preexec_fn=drop_capabilities, timeout=120, **options)
+        lines = result.stdout.splitlines()
+        found = [line.removeprefix("  [ ] ") for line in lines if line.startswith("  [ ] ")]
+        self.assertEqual(
+            (result.returncode, sorted(found), result.stderr), (exit_code, sorted(steps), ""),
+            result.stdout)
+        return result.stdout

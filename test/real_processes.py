@@ -1,0 +1,144 @@
+#!/usr/bin/env python3
+"""Tests the built program against the real kernel."""
+import os
+import shutil
+import unittest
+from pathlib import Path
+
+from harness import ShopTest
+
+
+def mapping(path, protection):
+    """Returns code that maps a file and closes it, so that only the mapping holds it."""
+    return f"""
+with open({path!r}) as file:
+    assert libc.mmap(None, 1, {protection}, mmap.MAP_PRIVATE, file.fileno(), 0) != -1"""
+
+
+DATA = "mmap.PROT_READ"
+CODE = "mmap.PROT_READ | mmap.PROT_EXEC"
+
+
+class Holds(ShopTest):
+    def test_gentle_steps(self):
+        pid = self.hold("a = open('shop/notes'); b = open('shop/notes'); os.chdir('shop/src')")
+        self.check([pid], 1, ["Leave the folder", "Close ./notes"])
+
+    def test_taking_the_steps_frees_the_folder(self):
+        script = "exec 3<notes; echo; read _; cd ..; exec 3<&-; echo; read _"
+        shell = self.spawn("sh", "-c", script, cwd="shop", bufsize=0)
+        shell.stdout.readline()
+        self.check([shell.pid], 1, ["Leave the folder", "Close ./notes"])
+        shell.stdin.write(b"\n")
+        shell.stdout.readline()
+        self.check([shell.pid], 0, [])
+
+    def test_executable(self):
+        shutil.copy(shutil.which("cat"), "shop/cat")
+        pid = self.spawn("./cat", cwd="shop").pid
+        self.assertIn("it is running ./cat\n", self.check([pid], 1, ["Quit"]))
+
+    def test_mappings(self):
+        self.check([self.hold(mapping("shop/notes", DATA))], 1, ["Close ./notes"])
+        self.check([self.hold(mapping("shop/notes", CODE))], 1, ["Quit"])
+
+    def test_redirected_output(self):
+        pid = self.hold("log = open('shop/log', 'w'); os.dup2(log.fileno(), 2)")
+        self.assertIn("it sends its output to ./log\n", self.check([pid], 1, ["Quit"]))
+
+    def test_helper_shares_its_applications_step(self):
+        helper = self.hold("file = open('shop/notes')\nif os.fork(): os.wait(); os._exit(0)")
+        owner = os.getpgid(helper)
+        report = self.check([helper, owner], 1, ["Close ./notes"])
+        self.assertIn(f"\neditor (pid {owner})\n", report)
+        self.assertIn(f"- editor (pid {helper}) has ./notes open\n", report)
+
+    def test_thread_with_its_own_folder_and_descriptors(self):
+        pid = self.hold("""
+def work():
+    assert libc.unshare(0x600) == 0  # CLONE_FS | CLONE_FILES
+    os.chdir('shop')
+    file = open('notes')
+    ready()
+thread = threading.Thread(target=work)
+thread.start()
+thread.join()""")
+        self.check([pid], 1, ["Leave the folder", "Close ./notes"])
+
+    def test_main_thread_has_ended(self):
+        pid = self.hold(mapping("shop/notes", DATA) + """
+os.chdir('shop')
+def work():
+    while ') Z ' not in open('/proc/self/stat').read(): pass
+    ready()
+threading.Thread(target=work).start()
+libc.pthread_exit(None)""")
+        self.check([pid], 1, ["Leave the folder", "Close ./notes"])
+        self.check([pid], 0, [], folder="shop-old")
+
+
+class Names(ShopTest):
+    def test_sibling(self):
+        for sibling in "shop-old", "shop2", "shop (deleted)":
+            os.rename("shop-old", sibling)
+            code = f"os.chdir({sibling!r}); kept = open('notes')" + mapping("notes", CODE)
+            self.check([self.hold(code)], 0, [])
+            os.rename(sibling, "shop-old")
+
+    def test_renamed_file_and_folder(self):
+        pids = [self.hold("file = open('shop/notes')"), self.hold(mapping("shop/notes", CODE))]
+        os.rename("shop/notes", "shop/src/plan")
+        os.rename("shop", "store")
+        os.rename("shop-old", "shop")
+        self.check(pids, 1, ["Close ./src/plan", "Quit"], folder="store")
+        self.check(pids, 0, [])
+
+    def test_file_moved_out_and_replaced(self):
+        pid = self.hold("file = open('shop/notes')")
+        os.rename("shop/notes", "notes")
+        Path("shop/notes").touch()
+        self.check([pid], 0, [])
+
+    def test_hard_link(self):
+        os.link("shop/notes", "alias")
+        report = self.check([self.hold("file = open('alias')")], 1, ["Close ./notes"])
+        self.assertIn(f"(under its other name, {os.getcwd()}/alias)", report)
+
+    def test_odd_bytes(self):
+        path = b"shop/a\n\xff (deleted)"
+        os.rename(b"shop/notes", path)
+        for code in f"file = open({path!r})", mapping(path, DATA):
+            self.check([self.hold(code)], 1, [r"Close ./a\n\xff (deleted)"])
+
+
+class Gaps(ShopTest):
+    def test_process_that_refuses_inspection(self):
+        secretive = self.hold("libc.prctl(4, 0)  # PR_SET_DUMPABLE")
+        self.check([self.hold(""), secretive], 3, [])
+        report = self.check([secretive, self.hold("os.chdir('shop')")], 1, ["Leave the folder"])
+        self.assertRegex(report, rf"\(pid {secretive}\): .*access is denied")
+
+    def test_unreadable_subfolder(self):
+        os.chmod("shop/src", 0)
+        self.check([self.hold("")], 3, [])
+
+    def test_zombie_and_then_gone(self):
+        pid = os.fork() or os._exit(0)
+        os.waitid(os.P_PID, pid, os.WEXITED | os.WNOWAIT)
+        self.check([pid], 0, [], folder=".")
+        os.waitpid(pid, 0)
+        self.check([pid], 3, [], folder=".")
+
+    def test_threads_and_descriptors_that_come_and_go(self):
+        pid = self.hold("""
+def churn():
+    while True:
+        thread = threading.Thread(target=lambda: open('shop-old/notes').close())
+        thread.start()
+        thread.join()
+for _ in range(4): threading.Thread(target=churn).start()""")
+        for _ in range(100):
+            self.check([pid], 0, [])
+
+
+unittest.main()
