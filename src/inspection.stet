@@ -11,6 +11,8 @@ pub data Sighting { kind: Kind, file: FileId, place: Place }
 // If there's a failure, the process may hold more than was sighted.
 pub data Inspection { sightings: List<Sighting>, failure: io.Error? }
 
+const link_attempts = 10
+
 type Search {
   folder: read Folder,
   sightings: List<Sighting> = [],
@@ -43,7 +45,7 @@ fn Search.check_process(edit self, process: Pid) {
 
   if has_checked_a_thread { return }
   stat = procfs.stat_of(process)
-  is_zombie = stat.has_ended and stat.thread_count <= 1
+  is_zombie = stat.life is :ended and stat.thread_count <= 1
   if not is_zombie { fail io.error("/proc/{process}/task", :changed) }
 }
 
@@ -53,7 +55,7 @@ fn is_running(thread: Pid) -> Bool {
     return false
   }
 
-  not stat.has_ended
+  stat.life is :running
 }
 
 // Goes on past a link that can't be followed, so that the checklist has all that can be found, and
@@ -75,11 +77,28 @@ fn Search.check_thread(edit self, thread: Pid) {
   if failures.first() is some(failure) { fail failure }
 }
 
-// The kernel follows these links to the file itself, even one that has no name left.
+// A look at a link takes several system calls, and fails, even with `denied`, if the descriptor is
+// closed or reopened between them. So only a failure that lasts is believed.
 fn Search.check_link(edit self, kind: Kind, link: Path) {
-  file = identify(link.any_links()) else return  // It was closed since it was listed.
+  for attempt in 1..=link_attempts {
+    @follow_link(kind, link.any_links()) catch e {
+      if attempt == link_attempts { fail e }
+      continue
+    }
+
+    return
+  }
+}
+
+// The kernel follows these links to the file itself, even one that has no name left.
+fn Search.follow_link(edit self, kind: Kind, link: Path) {
+  file = identify(link) else return  // It has been closed.
   if @examined.has((kind, file)) or not @folder.shares_device_with(file) { return }
-  path = io.real_path(link.any_links()) catch _ { return @examine(kind, file, :unknown) }
+  path = procfs.target_of(link) catch e {
+    if @folder.locate(file, :unknown) is none { fail e }  // It may have been deleted from there.
+    return @examine(kind, file, :unknown)
+  }
+
   @examine(kind, file, name_of(file, path))
 }
 
@@ -114,6 +133,13 @@ fn identify_mapped(mapped: FileId, path: Str) -> FileId {
 // The kernel gives a file's path as its holder sees it. If the holder is in a container, that path
 // may mean another file here. One that can't be checked is believed.
 fn name_of(file: FileId, path: Str) -> Name {
-  found = identify(system.any_path(path)) catch _ { return :current(path) }
-  if found == file { :current(path) } else { :unknown }
+  stated: Name = if path.strip_suffix(" (deleted)") is some(former) {
+    :deleted(former)
+  } else {
+    :current(path)
+  }
+
+  found = identify(system.any_path(path)) catch _ { return stated }
+  if found == file { return :current(path) }  // A real name can end in " (deleted)" too.
+  if stated is :deleted(_) { stated } else { :unknown }
 }

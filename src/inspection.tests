@@ -61,6 +61,15 @@ test "a thread that has gone is no failure, if another was checked" {
   expect held_by(10).is_empty()
 }
 
+test "an exiting thread's refusal is no failure, but an exiting process may still hold files" {
+  start(FakeProcess { pid: 10 })
+  start(FakeProcess { pid: 11, thread_of: 10, state: "R", flags: 4 })
+  start(FakeProcess { pid: 20, state: "R", flags: 4 })
+  Fs.denied = ["/proc/11/fd", "/proc/20/fd"]
+  expect held_by(10).is_empty()
+  expect inspect_shop(20).failure?.reason == :changed
+}
+
 test "a process whose live threads were all missed wasn't inspected" {
   start(FakeProcess { pid: 10, state: "Z", thread_count: 2 })
   expect inspect_shop(10).failure?.reason == :changed
@@ -94,4 +103,19 @@ test "one link that can't be followed doesn't hide the next" {
 
 test "a process that doesn't exist wasn't inspected" {
   expect inspect_shop(10).failure?.reason == :missing
+}
+
+test "a container's file of the same path isn't ours" {
+  start(FakeProcess { pid: 10 })
+  io.save("/proc/10/maps", "0-1 r-xp 0 fff:ff 987654321 /shop/{each("plugin.so", "other.so")}\n")
+  expect held_by(10).is_empty()
+}
+
+test "a deleted library counts for the folder that it was in" {
+  start(FakeProcess { pid: 10 })
+  io.save(
+    "/proc/10/maps",
+    "0-1 r-xp 0 fff:ff 8 /shop/a.so (deleted)\n0-1 r-xp 0 fff:ff 9 /shop-old/b.so (deleted)\n",
+  )
+  expect held_by(10) == [(:library, :deleted_from("a.so"))]
 }

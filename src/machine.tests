@@ -21,6 +21,7 @@ pub data FakeProcess {
   process_group: Int? = none,  // By default it leads its own.
   control_group: Text = "/session.scope",
   state: Text = "S",
+  flags: Int = 0,
   thread_count: Int = 1,
   executable: Text? = none,  // By default it's in /bin, under the process's name.
   working_folder: Text = "/",
@@ -38,11 +39,8 @@ pub fn start(fake: FakeProcess) {
   if not io.exists("/bin/{fake.name}") { io.save("/bin/{fake.name}", "") }
 
   family = "{fake.parent} {fake.process_group else pid}"
-  unused = "0 ".repeat(14)
-  io.save(
-    "/proc/{pid}/stat",
-    "{pid} ({fake.name}) {fake.state} {family} {unused}{fake.thread_count}\n",
-  )
+  details = "0 0 -1 {fake.flags} 0 0 0 0 0 0 0 0 20 0 {fake.thread_count}"
+  io.save("/proc/{pid}/stat", "{pid} ({fake.name}) {fake.state} {family} {details}\n")
   io.save("/proc/{pid}/status", "Name:\tfake\nTgid:\t{process}\n")
   io.save("/proc/{pid}/cgroup", "0::{fake.control_group}\n")
   lines = fake.mappings.map(((permissions, path)) => mapping_line(permissions, path))

@@ -1,19 +1,20 @@
 // Reads the files in /proc. Each parser returns none for text that it doesn't understand.
+import exec
 import io
 import system
 import ./holds { FileId, Pid }
 
+// While it's exiting, a thread lets go of what it holds, and only root may look. Once it has ended,
+// it's a zombie and holds nothing.
+pub type Life = running | exiting | ended
+
 // A process's or a thread's `stat` file.
-pub data Stat {
-  name: Text,
-  has_ended: Bool,  // It's a zombie, which holds nothing.
-  parent: Pid?,
-  process_group: Int,
-  thread_count: Int,
-}
+pub data Stat { name: Text, life: Life, parent: Pid?, process_group: Int, thread_count: Int }
 
 // A line of a `maps` file. Memory that no file backs has inode 0.
 pub data Mapping { file: FileId, is_executable: Bool, path: Text }
+
+const exiting_flag = 0x4  // PF_EXITING
 
 // The kernel's two parts of a device number.
 type Major = Int where 0 <= it < 1 << 12
@@ -53,6 +54,22 @@ pub fn executable_link(thread: Pid) -> Path {
   link.any_links()
 }
 
+// Returns the path that the kernel gives for a link's file. Stet can resolve a link in /proc but
+// can't read one, so for a path that doesn't resolve, as a deleted file's doesn't, readlink is run.
+pub fn target_of(link: Path) -> Text {
+  io.real_path(link) catch _ {
+    run_readlink(link) else fail io.Error {
+      path: "{link.display()} (readlink couldn't name its file)",
+      reason: :other,
+    }
+  }
+}
+
+fn run_readlink(link: Path) -> Text? {
+  run = exec.run("readlink -n -- {exec.any_argument(link)}") catch _ { return none }
+  system.decode_file_name(try run.output_if_ok())
+}
+
 // These files have names in them, which needn't be UTF-8.
 fn read_text(path: Path) -> Text { system.decode_file_name(io.read(path)) }
 
@@ -65,11 +82,12 @@ fn parse_stat(text: Str) -> Stat? {
   (_, after_pid) = text.cut('(')
   (name, after_name) = (try after_pid).cut_last(')')
   fields = (try after_name).words().list()
-  [state, parent, process_group, ..] = fields else return none
+  [state, parent, process_group, _, _, _, flags, ..] = fields else return none
+  is_exiting = ((try flags.to_int()) & exiting_flag) != 0
   thread_count = try fields.get(17)
   Stat {
     name,
-    has_ended: state is "Z" | "X",
+    life: if state is "Z" | "X" { :ended } else if is_exiting { :exiting } else { :running },
     parent: Pid.of(try parent.to_int()),
     process_group: try process_group.to_int(),
     thread_count: try thread_count.to_int(),

@@ -1,14 +1,15 @@
-fn stat_line(name: Str, state: Str = "S", parent: Int = 7) -> Text {
-  "42 ({name}) {state} {parent} 40 5 0 -1 4194304 136 0 1 0 0 0 0 0 20 0 3 0 62806 2990080\n"
+fn stat_line(name: Str, state: Str = "S", parent: Int = 7, flags: Int = 0x400000) -> Text {
+  "42 ({name}) {state} {parent} 40 5 0 -1 {flags} 136 0 1 0 0 0 0 0 20 0 3 0 62806 2990080\n"
 }
 
 test "no name that a process chooses can confuse its stat" (name: Text) {
   tricky = "{name}) Z 1 (\n"
   expect parse_stat(stat_line(tricky))
-    == Stat { name: tricky, has_ended: false, parent: 7, process_group: 40, thread_count: 3 }
+    == Stat { name: tricky, life: :running, parent: 7, process_group: 40, thread_count: 3 }
 }
 
-expect parse_stat(stat_line("cc", state: "Z"))?.has_ended == true
+expect parse_stat(stat_line("cc", state: "Z"))?.life == :ended
+expect parse_stat(stat_line("cc", flags: 0x400044))?.life == :exiting
 expect parse_stat(stat_line("init", parent: 0)) is some(Stat { parent: none, .. })
 expect parse_stat("42 (cc) S 7 40") is none
 expect parse_stat("") is none

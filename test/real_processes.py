@@ -111,6 +111,32 @@ class Names(ShopTest):
             self.check([self.hold(code)], 1, [r"Close ./a\n\xff (deleted)"])
 
 
+class Deleted(ShopTest):
+    def test_file_and_subfolder(self):
+        pid = self.hold("os.chdir('shop/src'); file = open('draft', 'w')")
+        shutil.rmtree("shop/src")
+        report = self.check([pid], 1, ["Leave the folder", "Close ./src/draft"])
+        self.assertIn("it has ./src/draft open (since deleted)\n", report)
+
+    def test_rebuilt_executable_and_library(self):
+        shutil.copy(shutil.which("cat"), "shop/cat")
+        pids = [self.spawn("shop/cat").pid, self.hold(mapping("shop/notes", CODE))]
+        for path in Path("shop/cat"), Path("shop/notes"):
+            path.unlink()
+            path.touch()
+        self.assertEqual(self.check(pids, 1, ["Quit", "Quit"]).count("(since deleted)"), 2)
+
+    def test_sibling(self):
+        pid = self.hold("os.chdir('shop-old'); kept = open('notes')" + mapping("notes", CODE))
+        shutil.rmtree("shop-old")
+        self.check([pid], 0, [])
+
+    def test_without_readlink(self):
+        pid = self.hold("file = open('shop/notes')")
+        os.remove("shop/notes")
+        self.assertIn("readlink", self.check([pid], 3, [], env={"PATH": os.getcwd()}))
+
+
 class Gaps(ShopTest):
     def test_process_that_refuses_inspection(self):
         secretive = self.hold("libc.prctl(4, 0)  # PR_SET_DUMPABLE")
@@ -119,8 +145,10 @@ class Gaps(ShopTest):
         self.assertRegex(report, rf"\(pid {secretive}\): .*access is denied")
 
     def test_unreadable_subfolder(self):
+        pid = self.hold("file = open('shop/src/key', 'w')")
         os.chmod("shop/src", 0)
         self.check([self.hold("")], 3, [])
+        self.check([pid], 1, ["Close ./src/key"])
 
     def test_zombie_and_then_gone(self):
         pid = os.fork() or os._exit(0)
