@@ -99,17 +99,18 @@ fn Search.follow_link(edit self, kind: Kind, link: Path) {
     return @examine(kind, file, :unknown)
   }
 
-  @examine(kind, file, name_of(file, path))
+  @examine(kind, file, name_of(file, path, look_up(path)))
 }
 
 // A file is mapped in several parts, and is a library if any of them is code.
 fn Search.check_memory(edit self, thread: Pid) {
   mappings = procfs.mappings_of(thread).filter(mapping => mapping.file.inode != 0)
   for (mapped, path), parts in mappings.group_by(mapping => (mapping.file, mapping.path)) {
-    file = identify_mapped(mapped, path)
+    lookup = look_up(path)
+    file = identify_mapped(mapped, lookup)
     if @examined.has((:executable, file)) { continue }
     kind: Kind = if parts.any(part => part.is_executable) { :library } else { :mapped_data }
-    @examine(kind, file, name_of(file, path))
+    @examine(kind, file, name_of(file, path, lookup))
   }
 
   // Threads share their memory, so once is enough, unless this one let go of it meanwhile.
@@ -123,23 +124,25 @@ fn Search.examine(edit self, kind: Kind, file: FileId, name: Name) {
 
 fn identify(path: Path) -> FileId? { folders.id_of(try file_details.metadata(path, true)) }
 
-// On Btrfs and overlayfs, a mapping's device isn't the one in its file's metadata. Only root may
-// follow the links in map_files, so ask the path, and believe it if it has the same inode.
-fn identify_mapped(mapped: FileId, path: Str) -> FileId {
-  found = identify(system.any_path(path)) catch _ { return mapped }
-  if found is some(file) and file.inode == mapped.inode { file } else { mapped }
+// What a path leads to for this program. The kernel gives a file's path as its holder sees it, and
+// if the holder is in a container, that path may mean another file here.
+type Lookup = found(FileId) | missing | failed
+
+fn look_up(path: Str) -> Lookup {
+  found = identify(system.any_path(path)) catch _ { return :failed }
+  if found is some(file) { :found(file) } else { :missing }
 }
 
-// The kernel gives a file's path as its holder sees it. If the holder is in a container, that path
-// may mean another file here. One that can't be checked is believed.
-fn name_of(file: FileId, path: Str) -> Name {
-  stated: Name = if path.strip_suffix(" (deleted)") is some(former) {
-    :deleted(former)
-  } else {
-    :current(path)
-  }
+// On Btrfs and overlayfs, a mapping's device isn't the one in its file's metadata. Only root may
+// follow the links in map_files, so the path is believed if it leads to the same inode.
+fn identify_mapped(mapped: FileId, lookup: Lookup) -> FileId {
+  if lookup is :found(file) and file.inode == mapped.inode { file } else { mapped }
+}
 
-  found = identify(system.any_path(path)) catch _ { return stated }
-  if found == file { return :current(path) }  // A real name can end in " (deleted)" too.
-  if stated is :deleted(_) { stated } else { :unknown }
+fn name_of(file: FileId, path: Str, lookup: Lookup) -> Name {
+  if lookup == :found(file) { return :current(path) }  // A real name can end in " (deleted)" too.
+  if path.strip_suffix(" (deleted)") is some(former) { return :deleted(former) }
+
+  // A path that can't be checked is believed, since missing a hold is the worse mistake.
+  if lookup is :failed { :current(path) } else { :unknown }
 }

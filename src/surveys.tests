@@ -1,3 +1,4 @@
+import exec { FakeExec, FakeStreams, Scripts }
 import file_details
 import ./machine { FakeProcess, start }
 
@@ -36,4 +37,23 @@ test "a process counts once, however it's given" {
   start(FakeProcess { pid: 10 })
   start(FakeProcess { pid: 11, thread_of: 10 })
   expect distinct_processes([11, 10, 99, 10]) == [10, 99]
+}
+
+test "whichever system call fails, a held folder isn't free"
+    with Exec, Scripts = FakeExec.new(), Net = FakeStreams.new() {
+  Exec.only_scripts = true  // There's no readlink to fall back on.
+  idle = FakeProcess { pid: 10 }
+  start(
+    each(
+      FakeProcess { ..idle, working_folder: "/shop/src" },
+      FakeProcess { ..idle, executable: "/shop/server" },
+      FakeProcess { ..idle, descriptors: [(3, "/shop/log")] },
+      FakeProcess { ..idle, mappings: [("r-xp", "/shop/plugin.so")] },
+    )
+  )
+  failing_call = each(0..=100)
+  Fs.failing_calls = [failing_call]
+  folder = Folder.scan("/shop") catch _ { return }
+  expect conduct(folder, [10]).verdict() is not :free
+  if failing_call == 100 { expect not Fs.failing_calls.is_empty() }  // Every call has had its turn.
 }
