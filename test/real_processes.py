@@ -42,6 +42,17 @@ class Holds(ShopTest):
         self.check([self.hold(mapping("shop/notes", DATA))], 1, ["Close ./notes"])
         self.check([self.hold(mapping("shop/notes", CODE))], 1, ["Quit"])
 
+    def test_descriptors_that_are_not_documents(self):
+        os.mkfifo("shop/queue")
+        pid = self.hold("""
+import select, socket
+kept = [socket.socketpair(), select.epoll(), os.pipe(), mmap.mmap(-1, 1), os.memfd_create('shop')]
+for path in '/proc/self/maps', '/proc/self/fd', 'shop/queue', 'shop/src':
+    os.open(path, os.O_NONBLOCK)
+os.chdir('/proc/self/fdinfo')""")
+        self.check([pid], 1, ["Close ./queue", "Close ./src"])
+        self.check([pid], 0, [], folder="shop-old")
+
     def test_redirected_output(self):
         pid = self.hold("log = open('shop/log', 'w'); os.dup2(log.fileno(), 2)")
         self.assertIn("it sends its output to ./log\n", self.check([pid], 1, ["Quit"]))

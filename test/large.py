@@ -1,0 +1,23 @@
+#!/usr/bin/env python3
+"""Runs the built program on a large folder, with many processes, threads and open files."""
+import os
+import unittest
+from pathlib import Path
+
+from harness import ShopTest
+
+
+class Large(ShopTest):
+    def test_large_folder_and_many_holders(self):
+        for package in range(100):
+            os.mkdir(f"shop/{package}")
+            for file in range(500):
+                Path(f"shop/{package}/{file}").touch()
+        pids = [self.spawn("cat", cwd=f"shop/{package}").pid for package in range(100)]
+        pids.append(self.hold("""
+kept = [open(f'shop/0/{file}') for file in range(500)]
+for _ in range(100): threading.Thread(target=threading.Event().wait).start()"""))
+        self.check(pids, 1, ["Leave the folder"] * 100 + [f"Close ./0/{n}" for n in range(500)])
+
+
+unittest.main()
