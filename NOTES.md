@@ -18,3 +18,19 @@
 5. A sibling folder with a similar name never counts.
 6. Renaming a file or the folder doesn't hide a hold.
 7. The program only looks. It changes no file and signals none of my processes.
+
+## Other rules
+- A process belongs to its parent's application if they share a process group and control groups,
+  unless the parent is PID 1, a shell or another launcher (see `launchers` in src/applications.stet).
+  If its family can't be read, it's an application of its own.
+- A step is for a whole application: helpers that hold the same document share one step to close it.
+- Applications are listed in the order given, except that those that must quit come last.
+- A process that's given twice, or by the ID of one of its threads, counts once. All of its threads
+  are checked.
+- A zombie holds nothing. A process that's still exiting, or that vanishes while it's being checked,
+  counts as not inspected.
+- Holds that were found in a process that couldn't be fully inspected still get their steps.
+- FOLDER may be a symbolic link. Links inside it aren't followed, but mounts inside it are entered.
+- A file that was moved out of the folder no longer counts.
+- Paths in the report start at the folder, which is `./`. A name with control characters or invalid
+  UTF-8 is shown with escapes such as `\n` and `\xff`.
