@@ -3,7 +3,7 @@ import io
 import ./applications { Process }
 import ./folders { Folder, Unreadable }
 import ./holds { Hold, Pid }
-import ./inspection { inspect }
+import ./inspection { Sighting, inspect }
 import ./procfs
 
 pub type Verdict = free | in_use | unknown
@@ -30,7 +30,10 @@ pub fn distinct_processes(given: [Pid]) -> List<Pid> {
 }
 
 pub fn conduct(folder: Folder, processes: [Pid]) -> Survey {
+  // Just these processes are inspected, and for this folder.
   claim every pid in processes { inspect(pid, _) called }
+  claim before inspect(pid, inspected) { processes.has(pid) and identical(inspected, folder) }
+  claim result.folder == folder.path and result.process_count == processes.size
 
   // The folder is free just if all of it was read, and each inspection finished and found nothing.
   claim (result.verdict() is :free)
@@ -38,14 +41,48 @@ pub fn conduct(folder: Folder, processes: [Pid]) -> Survey {
       found.failure is none and found.sightings.is_empty()
     })
 
+  // It's in use just if an inspection found something, whatever else failed.
+  claim (result.verdict() is :in_use)
+    == any inspect(_, _) returned found { not found.sightings.is_empty() }
+
   // Nothing that an inspection found is dropped, even if that inspection then failed.
   claim every inspect(pid, _) returned found {
     every sighting in found.sightings {
-      any hold in result.holds {
-        hold.process == pid and hold.kind == sighting.kind and hold.file == sighting.file
-      }
+      any hold in result.holds { records(hold, pid, sighting) }
     }
   }
+
+  // No hold is made up.
+  claim every hold in result.holds {
+    any inspect(pid, _) returned found {
+      any sighting in found.sightings { records(hold, pid, sighting) }
+    }
+  }
+
+  // Each hold is filed under the application that owns its process.
+  claim every hold in result.holds {
+    any applications.owner_of(process) returned owner {
+      process.pid == hold.process and owner.pid == hold.application
+    }
+  }
+
+  // The gaps are just the inspections that failed, and the parts that the scan couldn't read.
+  claim every inspect(pid, _) returned found {
+    if found.failure is some(failure) { result.uninspected.has((pid, failure)) }
+  }
+
+  claim every gap in result.uninspected {
+    any inspect(pid, _) returned found { pid == gap.0 and found.failure == gap.1 }
+  }
+
+  claim result.unreadable == folder.unreadable
+
+  // The report can name each process that it mentions.
+  claim every hold in result.holds {
+    result.names.has(hold.process) and result.names.has(hold.application)
+  }
+
+  claim every gap in result.uninspected { result.names.has(gap.0) }
 
   var holds = List<Hold>(), uninspected = List<(Pid, io.Error)>(), names = Map<Pid, Text>()
   for pid in processes {
@@ -73,6 +110,13 @@ pub fn conduct(folder: Folder, processes: [Pid]) -> Survey {
     unreadable: folder.unreadable,
     names,
   }
+}
+
+spec fn records(hold: Hold, process: Pid, sighting: Sighting) -> Bool {
+  hold.process == process
+    and hold.kind == sighting.kind
+    and hold.file == sighting.file
+    and hold.place == sighting.place
 }
 
 fn name_of(pid: Pid) -> Text {
