@@ -3,6 +3,7 @@ import cli
 import io
 import ./folders { Folder }
 import ./holds { Pid }
+import ./inspection
 import ./report
 import ./surveys { Verdict }
 
@@ -23,15 +24,75 @@ table exit_code(verdict: Verdict) -> u8 {
   :unknown => 3
 }
 
+spec fn is_shown_free(given: Options) -> Bool {
+  any Folder.scan(path) returned folder {
+    path == given.folder.path()
+      and folder.unreadable.is_empty()
+      and every id in given.processes { is_cleared(id, folder) }
+  }
+}
+
+// The process that this ID stands for was inspected to the end, and held nothing in the folder.
+spec fn is_cleared(id: Pid, folder: Folder) -> Bool {
+  any inspection.inspect(pid, inspected) returned found {
+    surveys.stands_for(id, pid)
+      and identical(inspected, folder)
+      and found.failure is none
+      and found.sightings.is_empty()
+  }
+}
+
 fn main() -> u8 {
   // A script may delete the folder on exit code 0.
   claim every surveys.conduct(_, _) returned survey {
     if result == 0 { survey.verdict() is :free }
   }
 
+  // Apart from --help, that takes reading all of the given folder and clearing every given ID.
+  claim if result == 0 {
+    cli.read failed cli.Error { reason: :help, .. }
+      or any cli.read<Options>(_, _, _, _, _) returned given { is_shown_free(given) }
+  }
+
+  // No folder or process is looked at unless it was given.
+  claim before Folder.scan(path) {
+    any cli.read<Options>(_, _, _, _, _) returned given { path == given.folder.path() }
+  }
+
+  claim before inspection.inspect(pid, _) {
+    any cli.read<Options>(_, _, _, _, _) returned given {
+      any id in given.processes { surveys.stands_for(id, pid) }
+    }
+  }
+
+  // If the folder can be opened there's a survey, and its report is written, once.
+  claim if Folder.scan returned _ { io.write_stdout.calls.size == 1 }
+  claim before io.write_stdout(text) {
+    last surveys.conduct returned survey and text == report.render(survey).bytes
+  }
+
+  // The exit code gives the verdict, unless the report was lost.
+  claim every surveys.conduct(_, _) returned survey {
+    result
+      == if io.write_stdout failed _ {
+        2
+      } else {
+        match survey.verdict() {
+          :free => 0
+          :in_use => 1
+          :unknown => 3
+        }
+      }
+  }
+
   options = cli.read<Options>("who-holds") catch e { return cli.report(e) }
   folder = Folder.scan(options.folder.path()) catch e { return io.report(2, "who-holds: {e}") }
   survey = surveys.conduct(folder, surveys.distinct_processes(options.processes))
+  prove if survey.verdict() is :free {
+    every id in options.processes { is_cleared(id, folder) }
+  }
+
+  prove if survey.verdict() is :free { is_shown_free(options) }
   io.write_stdout(report.render(survey)) catch e {
     return io.report(2, "who-holds: the report was lost: {e}")
   }

@@ -62,6 +62,19 @@ test "a folder is free while only its sibling is in use" with scenarios {
   })
 }
 
+test "every given ID counts, wherever it is on the command line" with scenarios {
+  with_shop(() => {
+    for pid in [10, 30] { start(FakeProcess { pid }) }
+    start(FakeProcess { pid: 20, thread_count: 2, working_folder: "/shop" })
+    start(FakeProcess { pid: 21, thread_of: 20 })
+    for (id, code) in [(20, 1), (21, 1), (99, 3)] {
+      for ids in ["{id} 10 30", "10 {id} 30", "10 10 30 {id}"] {
+        expect run_command("/shop {ids}").exit_code == code
+      }
+    }
+  })
+}
+
 test "what couldn't be inspected is listed" with scenarios {
   with_shop(() => {
     start(FakeProcess { pid: 10 })

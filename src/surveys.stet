@@ -25,13 +25,32 @@ pub fn Survey.verdict(self) -> Verdict {
 
 // A thread's ID stands for its process. An ID that can't be looked up is kept, for its inspection
 // to say why.
+pub spec fn stands_for(id: Pid, process: Pid) -> Bool {
+  (any procfs.process_of(asked) returned answer { asked == id and answer == process })
+    or (process == id and procfs.process_of(id) failed _)
+}
+
 pub fn distinct_processes(given: [Pid]) -> List<Pid> {
+  // No ID is dropped, and no process is added or repeated.
+  claim every id in given {
+    any pid in result { stands_for(id, pid) }
+  }
+
+  claim every pid in result {
+    any id in given { stands_for(id, pid) }
+  }
+
+  claim result.all_distinct(pid => pid)
+
   Set.of(given.map(id => procfs.process_of(id) catch _ { id })).keys()
 }
 
 pub fn conduct(folder: Folder, processes: [Pid]) -> Survey {
   // Just these processes are inspected, and for this folder.
-  claim every pid in processes { inspect(pid, _) called }
+  claim every pid in processes {
+    any inspect(asked, inspected) returned _ { asked == pid and identical(inspected, folder) }
+  }
+
   claim before inspect(pid, inspected) { processes.has(pid) and identical(inspected, folder) }
   claim result.folder == folder.path and result.process_count == processes.size
 
