@@ -36,6 +36,11 @@ pub fn plan(holds: [Hold]) -> Map<Step, List<Hold>> {
     }
   }
 
+  // A step's reasons are real holds that it releases, so the report can name its file by any one.
+  claim every step, reasons in result {
+    not reasons.is_empty() and every hold in reasons { holds.has(hold) and releases(step, hold) }
+  }
+
   quitting = must_quit(holds)
   steps = holds.group_by(hold => step_for(hold, quitting))
 

@@ -4,51 +4,203 @@ import io
 import printf
 import system
 import ./checklist { Step }
+import ./folders { Unreadable }
 import ./holds { Hold, Pid, Place }
 import ./surveys { Survey }
 
+// What a line of the report says, before it's put into words.
+type Line =
+  | headline
+  | blank
+  | heading(application: Pid)
+  | step(Step, reasons: List<Hold>)
+  | reason(Hold)
+  | last_resort
+  | gaps_heading
+  | uninspected(Pid, io.Error)
+  | unreadable(Unreadable)
+
 pub fn render(survey: Survey) -> Text {
-  var sections: List<Text> = [headline(survey)]
-  sections.append(checklist_sections(survey))
-  if not survey.is_complete() { sections.push(gaps(survey)) }
-  sections.join("\n")
+  outline(survey).map(line => "{wording(survey, line)}\n").join("")
+}
+
+spec fn times_listed(lines: [Line], step: Step) -> Int {
+  lines.count(line => line is :step(listed, _) and listed == step)
+}
+
+spec fn application_of(line: Line) -> Pid? {
+  match line {
+    :heading(application) => application
+    :step(step, _) => step.application
+    :reason(hold) => hold.application
+    else => none
+  }
+}
+
+// Reading up from a step or a reason, each line is about the same application, up to its heading.
+spec fn is_grouped(lines: [Line]) -> Bool {
+  every at, line in lines {
+    if line is :step(..) | :reason(_) {
+      at > 0 and application_of(lines[at - 1]) == application_of(line)
+    }
+  }
+}
+
+fn outline(survey: Survey) -> List<Line> {
+  // Each step of the plan is listed once, under its own application, and there's no other step.
+  claim every step, _ in checklist.plan(survey.holds) { times_listed(result, step) == 1 }
+  claim every line in result {
+    if line is :step(step, reasons) { checklist.plan(survey.holds).get(step) == reasons }
+  }
+
+  claim is_grouped(result)
+
+  // The verdict comes first, and no hold or gap goes unmentioned.
+  claim result.first() is some(:headline)
+  claim every hold in survey.holds { result.has(:reason(hold)) }
+  claim every gap in survey.uninspected { result.has(:uninspected(gap.0, gap.1)) }
+  claim every part in survey.unreadable { result.has(:unreadable(part)) }
+
+  var lines: List<Line> = [:headline]
+  lines.append(checklist_lines(checklist.plan(survey.holds)))
+  if not survey.is_complete() { lines.append(gap_lines(survey)) }
+  lines
+}
+
+// There's a section for each application, and those that have to quit come last.
+fn checklist_lines(plan: Map<Step, List<Hold>>) -> List<Line> {
+  proved require every step, reasons in plan {
+    every hold in reasons { hold.application == step.application }
+  }
+
+  claim every step, _ in plan { times_listed(result, step) == 1 }
+  claim every _, reasons in plan {
+    every hold in reasons { result.has(:reason(hold)) }
+  }
+
+  claim every line in result {
+    if line is :step(step, reasons) { plan.get(step) == reasons }
+  }
+
+  claim is_grouped(result)
+
+  items = plan.entry_list().sorted_by(item => item.key.action is :quit)
+  groups = items.group_by(item => item.key.application)
+  prove every step, _ in plan { plan.entry_list().count(item => item.key == step) == 1 }
+  prove every step, _ in plan { items.count(item => item.key == step) == 1 }
+  prove every item in items { plan.get(item.key) == item.value }
+  prove every item in plan.entry_list() { items.has(item) }
+  prove every step, _ in plan { groups.has(step.application) }
+  var lines = List<Line>()
+  for application, own_items in groups {
+    invariant is_grouped(lines)
+    invariant every step, _ in plan {
+      times_listed(lines, step) == if _rest.has(step.application) { 0 } else { 1 }
+    }
+
+    invariant every item in items {
+      _rest.has(item.key.application) or every hold in item.value { lines.has(:reason(hold)) }
+    }
+
+    invariant every line in lines {
+      if line is :step(step, reasons) { plan.get(step) == reasons }
+    }
+
+    prove every item in own_items { items.has(item) and item.key.application == application }
+    prove every item in items {
+      if item.key.application == application { own_items.has(item) }
+    }
+
+    prove every step, _ in plan {
+      own_items.count(item => item.key == step)
+        == if step.application == application { 1 } else { 0 }
+    }
+
+    lines.append(section(application, own_items))
+  }
+
+  if items.any(item => item.key.action is not :quit) { lines.append([:blank, :last_resort]) }
+  lines
+}
+
+fn section(application: Pid, items: [MapEntry<Step, List<Hold>>]) -> List<Line> {
+  proved require every item in items {
+    item.key.application == application
+      and every hold in item.value { hold.application == application }
+  }
+
+  claim every step: Step {
+    times_listed(result, step) == items.count(item => item.key == step)
+  }
+
+  claim every item in items {
+    every hold in item.value { result.has(:reason(hold)) }
+  }
+
+  claim every line in result {
+    if line is :step(step, reasons) {
+      any item in items { item.key == step and item.value == reasons }
+    }
+  }
+
+  claim is_grouped(result)
+
+  var lines: List<Line> = [:blank, :heading(application)]
+  for at, item in items {
+    invariant is_grouped(lines)
+      and lines.last() is some(last)
+      and application_of(last) == application
+    invariant every step: Step {
+      times_listed(lines, step) == items[..at].count(done => done.key == step)
+    }
+
+    lines.push(:step(item.key, item.value))
+    lines.append(item.value.map(hold => Line.reason(hold)))
+  }
+
+  lines
+}
+
+fn gap_lines(survey: Survey) -> List<Line> {
+  claim every gap in survey.uninspected { result.has(:uninspected(gap.0, gap.1)) }
+  claim every part in survey.unreadable { result.has(:unreadable(part)) }
+  claim every line in result { application_of(line) is none }
+  claim every step: Step { times_listed(result, step) == 0 }
+
+  var lines: List<Line> = [:blank, :gaps_heading]
+  for (pid, failure) in survey.uninspected { lines.push(:uninspected(pid, failure)) }
+  for part in survey.unreadable { lines.push(:unreadable(part)) }
+  lines
+}
+
+fn wording(survey: Survey, line: Line) -> Text {
+  match line {
+    :headline => headline(survey)
+    :blank => ""
+    :heading(application) => label(survey, application)
+    :step(step, reasons) => "  [ ] {instruction(step, reasons)}"
+    :reason(hold) => {
+      holder = if hold.process == hold.application { "it" } else { label(survey, hold.process) }
+      "      - {holder} {activity(hold)}{remark(hold.place)}"
+    }
+    :last_resort => "If an application has no way to leave or to close a file, quit it instead."
+    :gaps_heading => "These couldn't be fully inspected, so holds may have been missed:"
+    :uninspected(pid, failure) => "  {label(survey, pid)}: {failure.unquoted()}"
+    :unreadable(part) => {
+      failure = io.Error { path: "./{printable(part.path)}", reason: part.reason }
+      "  {failure.unquoted()}"
+    }
+  }
 }
 
 fn headline(survey: Survey) -> Text {
   folder = printable(survey.folder)
   given = survey.process_count.with_noun("given process", "given processes")
   match survey.verdict() {
-    :free => "{folder} is free of the {given}.\n"
-    :in_use => "{folder} is in use.\n"
-    :unknown => "{folder} may still be in use.\n"
+    :free => "{folder} is free of the {given}."
+    :in_use => "{folder} is in use."
+    :unknown => "{folder} may still be in use."
   }
-}
-
-// There's a section for each application, and those that have to quit come last.
-fn checklist_sections(survey: Survey) -> List<Text> {
-  plan = checklist.plan(survey.holds)
-  steps = plan.entry_list().sorted_by(entry => entry.key.action is :quit)
-  var sections = List<Text>()
-  for application, entries in steps.group_by(entry => entry.key.application) {
-    items = entries.map(entry => item(survey, entry.key, entry.value))
-    sections.push("{label(survey, application)}\n{items.join("")}")
-  }
-
-  if steps.any(entry => entry.key.action is not :quit) {
-    sections.push("If an application has no way to leave or to close a file, quit it instead.\n")
-  }
-
-  sections
-}
-
-fn item(survey: Survey, step: Step, reasons: [Hold]) -> Text {
-  var text = "  [ ] {instruction(step, reasons)}\n"
-  for hold in reasons {
-    holder = if hold.process == hold.application { "it" } else { label(survey, hold.process) }
-    text.add("      - {holder} {activity(hold)}{remark(hold.place)}\n")
-  }
-
-  text
 }
 
 fn instruction(step: Step, reasons: [Hold]) -> Text {
@@ -85,20 +237,6 @@ fn remark(place: Place) -> Text {
     :also_named(_, other) => " (under its other name, {printable(other)})"
     :deleted_from(_) => " (since deleted)"
   }
-}
-
-fn gaps(survey: Survey) -> Text {
-  var text = "These couldn't be fully inspected, so holds may have been missed:\n"
-  for (pid, failure) in survey.uninspected {
-    text.add("  {label(survey, pid)}: {failure.unquoted()}\n")
-  }
-
-  for part in survey.unreadable {
-    failure = io.Error { path: "./{printable(part.path)}", reason: part.reason }
-    text.add("  {failure.unquoted()}\n")
-  }
-
-  text
 }
 
 fn label(survey: Survey, pid: Pid) -> Text {
