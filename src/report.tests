@@ -1,0 +1,91 @@
+// These tests read the printed report as a user would, and share no code with the planner.
+import ./holds { FileId, Kind }
+
+// With so few applications and files, generated holds often overlap.
+type Few = Int where 1 <= it <= 3
+
+data Sample { application: Few, is_in_helper: Bool, kind: Kind, file: Few }
+
+data PrintedStep { heading: Text, instruction: Text, reasons: List<Text> = [] }
+
+fn survey_of(samples: [Sample]) -> Survey {
+  var survey = Survey { folder: "/shop", process_count: 6 }
+  for sample in samples {
+    process = if sample.is_in_helper { sample.application + 10 } else { sample.application }
+    survey.names[process] = "helper"
+    survey.names[sample.application] = "editor"  // Only the PID tells applications apart.
+    survey.holds.push(Hold {
+      application: sample.application,
+      process,
+      kind: sample.kind,
+      file: FileId { device: 1, inode: sample.file },
+      place: :at("{sample.file}"),
+    })
+  }
+
+  survey
+}
+
+fn read_steps(report: Str) -> List<PrintedStep> {
+  var steps = List<PrintedStep>(), heading = ""
+  for line in report.lines() {
+    if line.strip_prefix("  [ ] ") is some(instruction) {
+      steps.push(PrintedStep { heading, instruction })
+    } else if line.strip_prefix("      - ") is some(reason) {
+      steps[steps.size - 1].reasons.push(reason)
+    } else {
+      heading = line
+    }
+  }
+
+  steps
+}
+
+// This follows the table in README.md.
+fn PrintedStep.frees(self, sample: Sample) -> Bool {
+  if @heading != "editor (pid {sample.application})" { return false }
+  match @instruction {
+    "Quit, and see that its helpers end too" => true
+    "Quit" => not sample.is_in_helper
+    "Leave the folder" => sample.kind is :working_folder
+    else => @instruction == "Close ./{sample.file}" and sample.kind is :open_file | :mapped_data
+  }
+}
+
+test "the printed steps release every hold, with none to spare and no needless quitting" (
+  samples: List<Sample>,
+) {
+  steps = read_steps(render(survey_of(samples)))
+  for sample in samples { expect steps.count(step => step.frees(sample)) == 1 }
+  for step in steps {
+    freed = samples.filter(sample => step.frees(sample))
+    expect not freed.is_empty() and step.reasons.size == freed.size
+    expect step.instruction.starts_with("Quit")
+      == freed.any(sample => sample.kind is :output | :executable | :library | :root_folder)
+  }
+}
+
+test "each application has one heading, in the order given, with the quitting last" (
+  samples: List<Sample>,
+) {
+  stuck = samples.filter(sample => sample.kind is :output | :executable | :library | :root_folder)
+  quitting = Set.of(stuck.map(sample => sample.application))
+  given = Set.of(samples.map(sample => sample.application)).keys()
+  ordered = given.filter(pid => not quitting.has(pid)) + given.filter(pid => quitting.has(pid))
+  report = render(survey_of(samples))
+  expect report.lines().filter(line => line.starts_with("editor")).map(line => Text(line))
+    == ordered.map(pid => "editor (pid {pid})")
+}
+
+test "each kind of hold is explained" {
+  samples = Kind.all.map(kind => Sample { application: 1, is_in_helper: false, kind, file: 2 })
+  expect read_steps(render(survey_of(samples)))[0].reasons == [
+    "it is working in ./2",
+    "it has ./2 open",
+    "it has ./2 mapped into memory",
+    "it sends its output to ./2",
+    "it is running ./2",
+    "it has loaded the library ./2",
+    "it has ./2 as its root folder",
+  ]
+}
