@@ -33,4 +33,5 @@
 - FOLDER may be a symbolic link. Links inside it aren't followed, but mounts inside it are entered.
 - A file that was moved out of the folder no longer counts.
 - Paths in the report start at the folder, which is `./`. A name with control characters or invalid
-  UTF-8 is shown with escapes such as `\n` and `\xff`.
+  UTF-8 is shown with escapes such as `\n` and `\xff`. A process's name that begins with a space or
+  `[` is put in quotes, so that it can't pass for a step.

@@ -240,8 +240,11 @@ fn remark(place: Place) -> Text {
 }
 
 fn label(survey: Survey, pid: Pid) -> Text {
-  name = survey.names.get(pid) else panic("a survey names each of its processes")
-  "{printable(name)} (pid {pid})"
+  name = printable(survey.names.get(pid) else panic("a survey names each of its processes"))
+
+  // A label can begin a line, where it mustn't pass for an indent or a checkbox.
+  needs_quotes = name.starts_with(" ") or name.starts_with("[")
+  if needs_quotes { "\"{name}\" (pid {pid})" } else { "{name} (pid {pid})" }
 }
 
 // Anyone can name a file or a process, and mustn't be able to forge a line of the report by that.

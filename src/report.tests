@@ -89,3 +89,15 @@ test "each kind of hold is explained" {
     "it has ./2 as its root folder",
   ]
 }
+
+test "a process's name can't pass for a step or a reason" {
+  name = each("  [ ] Quit", "[ ] Quit", "      - it", "    - it")
+  var survey = survey_of([
+    Sample { application: 1, is_in_helper: false, kind: :working_folder, file: 1 },
+    Sample { application: 2, is_in_helper: false, kind: :open_file, file: 2 },
+  ])
+  survey.names[2] = name
+  survey.uninspected.push((2, io.error("/proc/2/maps", :denied)))
+  expect read_steps(render(survey)).map(step => (step.instruction, step.reasons.size))
+    == [("Leave the folder", 1), ("Close ./2", 1)]
+}
