@@ -21,7 +21,18 @@ type Line =
   | unreadable(Unreadable)
 
 pub fn render(survey: Survey) -> Text {
-  outline(survey).map(line => "{wording(survey, line)}\n").join("")
+  // The text is the outline's lines, all of them and in order.
+  claim result.bytes == outline(survey).flat_map(line => wording(survey, line).bytes + ['\n'])
+
+  lines = outline(survey)
+  var text = ""
+  for at, line in lines {
+    invariant text.bytes == lines[..at].flat_map(done => wording(survey, done).bytes + ['\n'])
+
+    text.add("{wording(survey, line)}\n")
+  }
+
+  text
 }
 
 spec fn times_listed(lines: [Line], step: Step) -> Int {
@@ -174,6 +185,21 @@ fn gap_lines(survey: Survey) -> List<Line> {
 }
 
 fn wording(survey: Survey, line: Line) -> Text {
+  claim if line is :headline {
+    result.ends_with(" in use.") == (survey.verdict() is not :free)
+  }
+
+  claim if line is :heading(application) { result.ends_with(" (pid {application})") }
+
+  // A step's checkbox asks for that step's action.
+  claim if line is :step(step, reasons) {
+    match step.action {
+      :leave => result == "  [ ] Leave the folder"
+      :close(_) => any hold in reasons { result == "  [ ] Close {path_of(hold.place)}" }
+      :quit => result.starts_with("  [ ] Quit")
+    }
+  }
+
   match line {
     :headline => headline(survey)
     :blank => ""
@@ -249,6 +275,8 @@ fn label(survey: Survey, pid: Pid) -> Text {
 
 // Anyone can name a file or a process, and mustn't be able to forge a line of the report by that.
 fn printable(name: Str) -> Text {
+  claim every byte in result.bytes { byte >= ' ' }
+
   if printf.replace_control_chars(name) == name { return name }
   codec.escape_bytes(system.raw_name_bytes(name))
 }
