@@ -43,6 +43,8 @@ pub fn start(fake: FakeProcess) {
   io.save("/proc/{pid}/stat", "{pid} ({fake.name}) {fake.state} {family} {details}\n")
   io.save("/proc/{pid}/status", "Name:\tfake\nTgid:\t{process}\n")
   io.save("/proc/{pid}/cgroup", "0::{fake.control_group}\n")
+  if fake.state == "Z" { return io.save("/proc/{pid}/maps", "") }  // It has let go of everything.
+
   lines = fake.mappings.map(((permissions, path)) => mapping_line(permissions, path))
   io.save("/proc/{pid}/maps", lines.join("") + "0-1 rw-p 0 00:00 0    [stack]\n")
 
@@ -55,9 +57,38 @@ pub fn start(fake: FakeProcess) {
 // As on Btrfs, the device isn't the one in the file's metadata.
 fn mapping_line(permissions: Str, path: Str) -> Text {
   metadata = file_details.metadata(system.any_path(path), true) else panic("a mapped file exists")
-  "0-1 {permissions} 0 fff:ff {metadata.inode}    {path}\n"
+  "0-1 {permissions} 0 fff:ff {metadata.inode}    {kernel_name(path)}\n"
 }
 
 fn link(at: Path, target: Str) {
   file_details.make_symlink(system.any_path(target), at.any_links())
+}
+
+// A fake disk's link can't lead to a file that has no name. So a deleted file is kept in /unlinked,
+// and this returns its path there, for a FakeProcess to hold.
+pub fn delete(path: Str) -> Text {
+  kept = "/unlinked{path}"
+  io.make_folders(system.any_path(kept.cut_last('/').0))
+  io.rename(system.any_path(path), system.any_path(kept))
+  kept
+}
+
+// What readlink and the `maps` file call a held file.
+pub fn kernel_name(path: Str) -> Text {
+  if path.strip_prefix("/unlinked") is some(former) { "{former} (deleted)" } else { path }
+}
+
+// As on Linux, a link to a deleted file can be followed, but doesn't resolve to a path.
+pub data HideUnlinked {}
+
+pub HideUnlinked is Disk {
+  fn real_path(self, path: Path) -> Disk.real_path {
+    answer = Disk.real_path(path)
+    if answer is :ok(real) and real.starts_with("/unlinked/") { :failed(:missing) } else { answer }
+  }
+
+  forward open, open_like, open_to_change, open_above, save_target, draft, draft_in_turn, draft_like
+  forward create_to_replace, publish, copy_range, read_at, read_at_yielding, write_at, sync
+  forward sync_yielding, resize, reserve, truncate_and_reopen, size, stat_file, lock, is_locked
+  forward sync_parent, unlink, keep_open, free_space, close
 }

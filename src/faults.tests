@@ -1,0 +1,121 @@
+// Makes each system call fail in turn, for each way in which a process can have just one hold.
+import exec { FakeExec, FakeStreams, Script, Scripts }
+import ./folders { Folder }
+import ./holds { Kind }
+import ./machine { FakeProcess, HideUnlinked, start }
+import ./surveys { Survey, conduct }
+
+with Fs, Disk, FileInfo, FileControl = machine.disk()
+with Exec, Scripts = FakeExec.new(), Net = FakeStreams.new()
+
+// Which thread of process 10 has the hold.
+type Holder = only_thread | second_thread | surviving_thread
+
+table file_for(kind: Kind) -> Str {
+  :working_folder or :root_folder => "src"
+  :open_file or :output           => "log"
+  :mapped_data or :library        => "plugin.so"
+  :executable                     => "server"
+}
+
+fn start_holding(kind: Kind, path: Str, holder: Holder) {
+  var thread = FakeProcess { pid: 10 }
+  match kind {
+    :working_folder => thread.working_folder = path
+    :root_folder => thread.root_folder = path
+    :executable => thread.executable = path
+    :open_file => thread.descriptors = [(3, path)]
+    :output => thread.descriptors = [(1, path)]
+    :mapped_data => thread.mappings = [("r--p", path)]
+    :library => thread.mappings = [("r-xp", path)]
+  }
+
+  if holder is :only_thread { return start_with_readlink(thread) }
+
+  // Threads can have their own folders and descriptors, but share their program and memory.
+  start_with_readlink(FakeProcess { ..thread, pid: 11, thread_of: 10, thread_count: 2 })
+  start_with_readlink(FakeProcess {
+    pid: 10,
+    state: if holder is :surviving_thread { "Z" } else { "S" },
+    thread_count: 2,
+    executable: thread.executable,
+    mappings: thread.mappings,
+  })
+}
+
+fn start_with_readlink(thread: FakeProcess) {
+  start(thread)
+  var links = thread.descriptors.map(((descriptor, path)) => ("fd/{descriptor}", path))
+  links.append([("cwd", thread.working_folder), ("root", thread.root_folder)])
+  if thread.executable is some(path) { links.push(("exe", path)) }
+
+  Exec.only_scripts = true
+  for (link, path) in links {
+    script = Script { steps: [:stdout(machine.kernel_name(path))] }
+    Exec.register("readlink", script, ["-n", "--", "/proc/{thread.pid}/{link}"])
+  }
+}
+
+// Runs `check` with the failure at each call in turn, and last with no failure. A look at a link
+// is retried, so the failure is also made to outlast the retries, and never to end.
+fn for_each_failure<E>(check: fn() fails E) {
+  for length in [1, 10, 1000] {
+    var position = 0, was_reached = true
+    while was_reached {
+      Fs.failing_calls = [position] + List.filled(length - 1, 0)
+      check()
+      was_reached = Fs.failing_calls.size < length
+      position += 1
+    }
+
+    expect position > 20  // Even the simplest inspection makes more calls than this.
+  }
+
+  Fs.failing_calls = []
+}
+
+fn survey_of(folder: Folder) -> Survey {
+  with Disk = HideUnlinked {} { conduct(folder, [10]) }
+}
+
+fn Survey.kinds(self) -> List<Kind> { @holds.map(hold => hold.kind) }
+
+// The hold was found, or else the survey admits that it may have missed one.
+fn Survey.accounts_for(self, kind: Kind) -> Bool { @kinds() == [kind] or @verdict() is :unknown }
+
+test "whichever call fails, a present or deleted file that any thread holds isn't overlooked" {
+  kind = each(Kind.all)
+  path = "/shop/{file_for(kind)}"
+  is_deleted = each(false, true)
+  start_holding(kind, if is_deleted { machine.delete(path) } else { path }, each(Holder.all))
+  sound = survey_of(Folder.scan("/shop"))
+  expect sound.is_complete() and sound.kinds() == [kind]
+  expect sound.holds[0].place
+    == if is_deleted { :deleted_from(file_for(kind)) } else { :at(file_for(kind)) }
+  for_each_failure(() => {
+    folder = Folder.scan("/shop") catch _ { return }
+    expect survey_of(folder).accounts_for(kind)
+  })
+}
+
+test "whichever call fails, a sibling's file doesn't count" {
+  kind = each(Kind.all)
+  path = "/shop-old/{file_for(kind)}"
+  start_holding(kind, if each(false, true) { machine.delete(path) } else { path }, :only_thread)
+  folder = Folder.scan("/shop")
+  expect survey_of(folder).verdict() == :free
+  for_each_failure(() => { expect survey_of(folder).holds.is_empty() })
+}
+
+test "if readlink can't name a deleted file, there's no telling" {
+  start(FakeProcess { pid: 10, descriptors: [(3, machine.delete("/shop/log"))] })
+  Exec.register(
+    "readlink",
+    each(
+      Script { runnable: false },
+      Script { code: 1 },
+      Script { code: 1, steps: [:stdout("/sho")] },
+    ),
+  )
+  expect survey_of(Folder.scan("/shop")).verdict() == :unknown
+}
