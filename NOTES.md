@@ -30,6 +30,8 @@
 - A zombie holds nothing. A process that's still exiting, or that vanishes while it's being checked,
   counts as not inspected.
 - Holds that were found in a process that couldn't be fully inspected still get their steps.
+- A process counts as not inspected if it maps a file whose path can't be checked from here, as in a
+  container, and which has another device but the inode number of something in the folder.
 - FOLDER may be a symbolic link. Links inside it aren't followed, but mounts inside it are entered.
 - A file that was moved out of the folder no longer counts.
 - Paths in the report start at the folder, which is `./`. A name with control characters or invalid

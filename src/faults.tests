@@ -1,5 +1,6 @@
 // Makes each system call fail in turn, for each way in which a process can have just one hold.
 import exec { FakeExec, FakeStreams, Script, Scripts }
+import file_details
 import ./folders { Folder }
 import ./holds { Kind }
 import ./machine { FakeProcess, HideUnlinked, start }
@@ -118,4 +119,13 @@ test "if readlink can't name a deleted file, there's no telling" {
     ),
   )
   expect survey_of(Folder.scan("/shop")).verdict() == :unknown
+}
+
+test "whichever call fails, a file that's held under a name outside isn't overlooked" {
+  kind: Kind = each(:open_file, :output, :executable, :mapped_data, :library)
+  file_details.make_hard_link("/shop/data.db", "/alias")
+  start_holding(kind, "/alias", :only_thread)
+  folder = Folder.scan("/shop")
+  expect survey_of(folder).kinds() == [kind]
+  for_each_failure(() => { expect survey_of(folder).accounts_for(kind) })
 }

@@ -59,6 +59,10 @@ fn Folder.add(edit self, file: FileId, take path: Text) {
 // Whether the file is on one of the folder's file systems. If it isn't, its name needn't be found.
 pub fn Folder.shares_device_with(self, file: FileId) -> Bool { @devices.has(file.device) }
 
+pub fn Folder.has_inode(self, inode: Int) -> Bool {
+  @devices.any(device => @contents.has(FileId { device, inode }))
+}
+
 // Identity finds a file under any name. The name finds what the scan couldn't see: a file that was
 // deleted, or that arrived afterward.
 pub fn Folder.locate(self, file: FileId, name: Name) -> Place? {

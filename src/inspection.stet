@@ -105,16 +105,35 @@ fn Search.follow_link(edit self, kind: Kind, link: Path) {
 // A file is mapped in several parts, and is a library if any of them is code.
 fn Search.check_memory(edit self, thread: Pid) {
   mappings = procfs.mappings_of(thread).filter(mapping => mapping.file.inode != 0)
+  var unidentified: Text? = none
   for (mapped, path), parts in mappings.group_by(mapping => (mapping.file, mapping.path)) {
     lookup = look_up(path)
     file = identify_mapped(mapped, lookup)
     if @examined.has((:executable, file)) { continue }
     kind: Kind = if parts.any(part => part.is_executable) { :library } else { :mapped_data }
-    @examine(kind, file, name_of(file, path, lookup))
+    name = name_of(file, path, lookup)
+    @examine(kind, file, name)
+
+    is_unconfirmed = not path.is_empty() and lookup != :found(file)
+    if is_unconfirmed and may_be_hidden_in(@folder, file, name) { unidentified = path }
+  }
+
+  if unidentified is some(path) {
+    fail io.Error { path: "{path} (a mapped file that may be in the folder)", reason: :other }
   }
 
   // Threads share their memory, so once is enough, unless this one let go of it meanwhile.
   @has_checked_memory = identify(procfs.executable_link(thread)) is not none
+}
+
+// A mapping whose path doesn't confirm it may have the wrong device, so its inode is cause for
+// doubt. That leaves out deleted names, since all shared memory has one, and inode numbers of its
+// own.
+fn may_be_hidden_in(folder: Folder, mapped: FileId, name: Name) -> Bool {
+  name is not :deleted(_)
+    and not folder.shares_device_with(mapped)
+    and folder.has_inode(mapped.inode)
+    and folder.locate(mapped, name) is none
 }
 
 fn Search.examine(edit self, kind: Kind, file: FileId, name: Name) {

@@ -119,3 +119,19 @@ test "a deleted library counts for the folder that it was in" {
   )
   expect held_by(10) == [(:library, :deleted_from("a.so"))]
 }
+
+test "a mapped file that may be ours, but whose path leads nowhere, is a failure" {
+  start(FakeProcess { pid: 10, mappings: [("r-xp", "/shop/plugin.so"), ("r--p", "/shop/data.db")] })
+  io.rename("/shop/plugin.so", "/shop/old.so")  // As if this came just after `maps` was read.
+  inspection = inspect_shop(10)
+  expect inspection.failure?.reason == :other
+  expect inspection.held() == [(:mapped_data, :at("data.db"))]
+}
+
+test "shared memory or a sibling's deleted file doesn't count for having one of our inode numbers" {
+  start(FakeProcess { pid: 10 })
+  ours = identify("/shop/log") else panic("the shop has a log")
+  name = each("/memfd:pool (deleted)", "anon_inode:[io_uring]", "/shop-old/log (deleted)")
+  io.save("/proc/10/maps", "0-1 rw-s 0 fff:ff {ours.inode} {name}\n")
+  expect held_by(10).is_empty()
+}
