@@ -33,6 +33,8 @@
 - A process counts as not inspected if it maps a file whose path can't be checked from here, as in a
   container, and which has another device but the inode number of something in the folder.
 - FOLDER may be a symbolic link. Links inside it aren't followed, but mounts inside it are entered.
+- If the folder is renamed during a run, the processes that are checked from then on count as not
+  fully inspected.
 - A file that was moved out of the folder no longer counts.
 - Paths in the report start at the folder, which is `./`. A name with control characters or invalid
   UTF-8 is shown with escapes such as `\n` and `\xff`. A process's name that begins with a space or

@@ -1,6 +1,7 @@
 // Makes each system call fail in turn, for each way in which a process can have just one hold.
 import exec { FakeExec, FakeStreams, Script, Scripts }
 import file_details
+import io
 import ./folders { Folder }
 import ./holds { Kind }
 import ./machine { FakeProcess, HideUnlinked, start }
@@ -128,4 +129,20 @@ test "whichever call fails, a file that's held under a name outside isn't overlo
   folder = Folder.scan("/shop")
   expect survey_of(folder).kinds() == [kind]
   for_each_failure(() => { expect survey_of(folder).accounts_for(kind) })
+}
+
+test "renaming the folder after its scan doesn't free it, even if another takes its name" {
+  kind = each(Kind.all)
+  is_deleted = each(false, true)
+  if is_deleted { _ = machine.delete("/shop/{file_for(kind)}") }
+  folder = Folder.scan("/shop")
+  io.rename("/shop", "/store")
+  if is_deleted { io.rename("/unlinked/shop", "/unlinked/store") }
+  if each(false, true) { io.rename("/shop-old", "/shop") }
+
+  path = "/store/{file_for(kind)}"
+  start_holding(kind, if is_deleted { "/unlinked{path}" } else { path }, :only_thread)
+  survey = survey_of(folder)
+  expect survey.verdict() == if is_deleted { :unknown } else { :in_use }
+  expect survey.uninspected.map(((_, failure)) => failure.reason) == [:changed]
 }

@@ -13,6 +13,7 @@ pub data Unreadable { path: Text, reason: system.FsError }
 
 pub type Folder {
   pub readonly path: Text,  // Absolute, with links resolved.
+  pub readonly id: FileId,
   pub readonly unreadable: List<Unreadable> = [],
   contents: Map<FileId, Text> = Map(),
   devices: Set<Int> = Set(),
@@ -25,8 +26,8 @@ pub fn id_of(metadata: unix.Metadata) -> FileId {
 // Notes the identity of everything in the folder. Symbolic links inside it aren't followed.
 pub fn Folder.scan(path: Path) -> Folder {
   top = io.Folder.open_to_read(path)
-  var folder = Folder { path: io.real_path(path) }
-  folder.add(id_of(file_details.metadata_of(top)), "")
+  var folder = Folder { path: io.real_path(path), id: id_of(file_details.metadata_of(top)) }
+  folder.add(folder.id, "")
   file_trees.walk_in(top, entry => {
     folder.visit(entry)
     :enter

@@ -22,11 +22,21 @@ type Search {
 
 pub fn inspect(process: Pid, folder: Folder) -> Inspection {
   var search = Search { folder }
-  search.check_process(process) catch e {
+  {
+    search.check_process(process)
+    check_unmoved(folder)
+  } catch e {
     return Inspection { sightings: search.sightings, failure: e }
   }
 
   Inspection { sightings: search.sightings, failure: none }
+}
+
+// A deleted file is known only by its path, so it would be missed if the folder had been renamed
+// since its scan.
+fn check_unmoved(folder: Folder) {
+  path = system.any_path(folder.path)
+  if identify(path) != folder.id { fail io.error(path, :changed) }
 }
 
 // A thread can have a working folder and descriptors of its own, and can outlive the main thread,
