@@ -13,10 +13,16 @@ pub data Inspection { sightings: List<Sighting>, failure: io.Error? }
 
 const link_attempts = 10
 
+// One of the links that /proc has for each thread.
+type Link = executable | root_folder | working_folder | descriptor(Int)
+
 type Search {
   folder: read Folder,
   sightings: List<Sighting> = [],
-  examined: Set<(Kind, FileId)> = Set(),
+  sighted: Set<(Kind, FileId)> = Set(),
+  // Threads usually share their links, so each is named once. It's not once for each file, since
+  // two descriptors can have different names for one file, of which only one was in the folder.
+  named: Set<(Link, FileId)> = Set(),
   has_checked_memory: Bool = false,
 }
 
@@ -72,16 +78,15 @@ fn is_running(thread: Pid) -> Bool {
 // fails at the end.
 fn Search.check_thread(edit self, thread: Pid) {
   var failures = List<io.Error>()
-  @check_link(:executable, procfs.executable_link(thread)) catch e { failures.push(e) }
-  @check_link(:root_folder, "/proc/{thread}/root") catch e { failures.push(e) }
-  @check_link(:working_folder, "/proc/{thread}/cwd") catch e { failures.push(e) }
+  @check_link(thread, :executable) catch e { failures.push(e) }
+  @check_link(thread, :root_folder) catch e { failures.push(e) }
+  @check_link(thread, :working_folder) catch e { failures.push(e) }
   if not @has_checked_memory {
     @check_memory(thread) catch e { failures.push(e) }
   }
 
   for descriptor in procfs.descriptors_of(thread) {
-    kind: Kind = if descriptor is 1 | 2 { :output } else { :open_file }
-    @check_link(kind, "/proc/{thread}/fd/{descriptor}") catch e { failures.push(e) }
+    @check_link(thread, :descriptor(descriptor)) catch e { failures.push(e) }
   }
 
   if failures.first() is some(failure) { fail failure }
@@ -89,9 +94,9 @@ fn Search.check_thread(edit self, thread: Pid) {
 
 // A look at a link takes several system calls, and fails, even with `denied`, if the descriptor is
 // closed or reopened between them. So only a failure that lasts is believed.
-fn Search.check_link(edit self, kind: Kind, link: Path) {
+fn Search.check_link(edit self, thread: Pid, link: Link) {
   for attempt in 1..=link_attempts {
-    @follow_link(kind, link.any_links()) catch e {
+    @follow_link(thread, link) catch e {
       if attempt == link_attempts { fail e }
       continue
     }
@@ -101,15 +106,37 @@ fn Search.check_link(edit self, kind: Kind, link: Path) {
 }
 
 // The kernel follows these links to the file itself, even one that has no name left.
-fn Search.follow_link(edit self, kind: Kind, link: Path) {
-  file = identify(link) else return  // It has been closed.
-  if @examined.has((kind, file)) or not @folder.shares_device_with(file) { return }
-  path = procfs.target_of(link) catch e {
+fn Search.follow_link(edit self, thread: Pid, link: Link) {
+  path = link.path_for(thread).any_links()
+  file = identify(path) else return  // It has been closed.
+  is_known = @sighted.has((link.kind(), file)) or @named.has((link, file))
+  if is_known or not @folder.shares_device_with(file) { return }
+  target = procfs.target_of(path) catch e {
     if @folder.locate(file, :unknown) is none { fail e }  // It may have been deleted from there.
-    return @examine(kind, file, :unknown)
+    return @examine(link.kind(), file, :unknown)
   }
 
-  @examine(kind, file, name_of(file, path, look_up(path)))
+  @named.add((link, file))
+  @examine(link.kind(), file, name_of(file, target, look_up(target)))
+}
+
+fn Link.path_for(self, thread: Pid) -> Path {
+  match self {
+    :executable => procfs.executable_link(thread)
+    :root_folder => "/proc/{thread}/root"
+    :working_folder => "/proc/{thread}/cwd"
+    :descriptor(number) => "/proc/{thread}/fd/{number}"
+  }
+}
+
+fn Link.kind(self) -> Kind {
+  match self {
+    :executable => :executable
+    :root_folder => :root_folder
+    :working_folder => :working_folder
+    :descriptor(1 | 2) => :output
+    :descriptor(_) => :open_file
+  }
 }
 
 // A file is mapped in several parts, and is a library if any of them is code.
@@ -119,7 +146,7 @@ fn Search.check_memory(edit self, thread: Pid) {
   for (mapped, path), parts in mappings.group_by(mapping => (mapping.file, mapping.path)) {
     lookup = look_up(path)
     file = identify_mapped(mapped, lookup)
-    if @examined.has((:executable, file)) { continue }
+    if @sighted.has((:executable, file)) { continue }
     kind: Kind = if parts.any(part => part.is_executable) { :library } else { :mapped_data }
     name = name_of(file, path, lookup)
     @examine(kind, file, name)
@@ -147,8 +174,10 @@ fn may_be_hidden_in(folder: Folder, mapped: FileId, name: Name) -> Bool {
 }
 
 fn Search.examine(edit self, kind: Kind, file: FileId, name: Name) {
-  @examined.add((kind, file))
-  if @folder.locate(file, name) is some(place) { @sightings.push(Sighting { kind, file, place }) }
+  place = @folder.locate(file, name) else return
+  if @sighted.has((kind, file)) { return }
+  @sighted.add((kind, file))
+  @sightings.push(Sighting { kind, file, place })
 }
 
 fn identify(path: Path) -> FileId? { folders.id_of(try file_details.metadata(path, true)) }

@@ -142,6 +142,28 @@ class Deleted(ShopTest):
         shutil.rmtree("shop-old")
         self.check([pid], 0, [])
 
+    def test_also_open_under_a_name_outside(self):
+        os.link("shop/notes", "alias")
+        pids = [self.hold("kept = open('alias'), open('shop/notes')"),
+                self.hold("kept = open('shop/notes'), open('alias')")]
+        for name in "shop/notes", "alias":
+            os.remove(name)
+            for pid in pids:
+                self.check([pid], 1, ["Close ./notes"])
+
+    def test_held_by_a_second_thread_and_then_renamed(self):
+        pid = self.hold("""
+def work():
+    assert libc.unshare(0x400) == 0  # CLONE_FILES
+    file = open('shop/notes')
+    ready()
+thread = threading.Thread(target=work)
+thread.start()
+thread.join()""")
+        os.remove("shop/notes")
+        os.rename("shop", "store")
+        self.check([pid], 1, ["Close ./notes"], folder="store")
+
     def test_without_readlink(self):
         pid = self.hold("file = open('shop/notes')")
         os.remove("shop/notes")
