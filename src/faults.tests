@@ -6,6 +6,7 @@ import ./folders { Folder }
 import ./holds { Kind }
 import ./machine { FakeProcess, HideUnlinked, start }
 import ./surveys { Survey, conduct }
+import ./checklist
 
 with Fs, Disk, FileInfo, FileControl = machine.disk()
 with Exec, Scripts = FakeExec.new(), Net = FakeStreams.new()
@@ -145,4 +146,12 @@ test "renaming the folder after its scan doesn't free it, even if another takes 
   survey = survey_of(folder)
   expect survey.verdict() == if is_deleted { :unknown } else { :in_use }
   expect survey.uninspected.map(((_, failure)) => failure.reason) == [:changed]
+}
+
+test "a file that's both open and mapped has one step, even once it's deleted" {
+  path = if each(false, true) { machine.delete("/shop/data.db") } else { "/shop/data.db" }
+  start_with_readlink(FakeProcess { pid: 10, descriptors: [(3, path)], mappings: [("rw-s", path)] })
+  folder = Folder.scan("/shop")
+  expect survey_of(folder).kinds() == [:mapped_data, :open_file]
+  for_each_failure(() => { expect checklist.plan(survey_of(folder).holds).size <= 1 })
 }

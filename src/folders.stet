@@ -60,6 +60,15 @@ fn Folder.add(edit self, file: FileId, take path: Text) {
 // Whether the file is on one of the folder's file systems. If it isn't, its name needn't be found.
 pub fn Folder.shares_device_with(self, file: FileId) -> Bool { @devices.has(file.device) }
 
+// Returns none unless the name is in the folder, and all of the folder is on one device.
+pub fn Folder.device_for(self, name: Name) -> Int? {
+  if name is :current(path) | :deleted(path) and path_below(@path, path) is not none {
+    if @devices.size == 1 { return @id.device }
+  }
+
+  none
+}
+
 pub fn Folder.has_inode(self, inode: Int) -> Bool {
   @devices.any(device => @contents.has(FileId { device, inode }))
 }

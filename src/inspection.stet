@@ -145,7 +145,7 @@ fn Search.check_memory(edit self, thread: Pid) {
   var unidentified: Text? = none
   for (mapped, path), parts in mappings.group_by(mapping => (mapping.file, mapping.path)) {
     lookup = look_up(path)
-    file = identify_mapped(mapped, lookup)
+    file = identify_mapped(mapped, lookup, @folder.device_for(name_of(mapped, path, lookup)))
     if @sighted.has((:executable, file)) { continue }
     kind: Kind = if parts.any(part => part.is_executable) { :library } else { :mapped_data }
     name = name_of(file, path, lookup)
@@ -193,8 +193,10 @@ fn look_up(path: Str) -> Lookup {
 
 // On Btrfs and overlayfs, a mapping's device isn't the one in its file's metadata. Only root may
 // follow the links in map_files, so the path is believed if it leads to the same inode.
-fn identify_mapped(mapped: FileId, lookup: Lookup) -> FileId {
-  if lookup is :found(file) and file.inode == mapped.inode { file } else { mapped }
+// Failing that, a file that counts by its name gets the folder's device, as its descriptors have.
+fn identify_mapped(mapped: FileId, lookup: Lookup, device: Int?) -> FileId {
+  if lookup is :found(file) and file.inode == mapped.inode { return file }
+  FileId { ..mapped, device: device else mapped.device }
 }
 
 fn name_of(file: FileId, path: Str, lookup: Lookup) -> Name {
