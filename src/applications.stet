@@ -23,9 +23,15 @@ const launchers: List<Text> = [
 
 // Returns the main process of the application, which is the process itself or an ancestor.
 pub fn owner_of(process: Process) -> Process {
+  // Nobody is told to quit a shell, the first process or another job for this process's holds.
+  claim result.pid == process.pid or may_own(result, process.pid)
+
   var owner = look_up(process.pid) catch _ { return process }
   var visited = Set.of([process.pid])  // If PIDs are reused meanwhile, parents could form a loop.
   while owner.parent is some(pid) and not visited.has(pid) {
+    invariant is_same_job(process.pid, owner)
+    invariant owner.process.pid == process.pid or may_own(owner.process, process.pid)
+
     parent = look_up(pid) catch _ { break }
     if not is_helper(owner, parent) { break }
     visited.add(pid)
@@ -33,6 +39,23 @@ pub fn owner_of(process: Process) -> Process {
   }
 
   owner.process
+}
+
+spec fn may_own(owner: Process, helper: Pid) -> Bool {
+  any look_up(_) returned found {
+    found.process == owner
+      and owner.pid != 1
+      and not launchers.has(found.program)
+      and is_same_job(helper, found)
+  }
+}
+
+spec fn is_same_job(pid: Pid, other: Relative) -> Bool {
+  any look_up(asked) returned found {
+    asked == pid
+      and found.process_group == other.process_group
+      and found.control_groups == other.control_groups
+  }
 }
 
 // A shell gives each job a process group, and a desktop gives each application a control group.

@@ -27,6 +27,9 @@ type Search {
 }
 
 pub fn inspect(process: Pid, folder: Folder) -> Inspection {
+  // Unless it reports a failure, the process's threads were listed, and none was skipped.
+  claim if result.failure is none { were_threads_checked(process) }
+
   var search = Search { folder }
   {
     search.check_process(process)
@@ -36,6 +39,16 @@ pub fn inspect(process: Pid, folder: Folder) -> Inspection {
   }
 
   Inspection { sightings: search.sightings, failure: none }
+}
+
+spec fn were_threads_checked(process: Pid) -> Bool {
+  any procfs.threads_of(asked) returned threads {
+    asked == process and every thread in threads { was_checked_or_gone(thread) }
+  }
+}
+
+spec fn was_checked_or_gone(thread: Pid) -> Bool {
+  Search.check_thread(_, thread) returned _ or is_running(thread) returned false
 }
 
 // A deleted file is known only by its path, so it would be missed if the folder had been renamed
@@ -48,8 +61,13 @@ fn check_unmoved(folder: Folder) {
 // A thread can have a working folder and descriptors of its own, and can outlive the main thread,
 // so each one is checked.
 fn Search.check_process(edit self, process: Pid) {
+  claim if succeeds { were_threads_checked(process) }
+
   var has_checked_a_thread = false
-  for thread in procfs.threads_of(process) {
+  threads = procfs.threads_of(process)
+  for at, thread in threads {
+    invariant every done in threads[..at] { was_checked_or_gone(done) }
+
     @check_thread(thread) catch e {
       if is_running(thread) { fail e }
       continue
@@ -77,6 +95,9 @@ fn is_running(thread: Pid) -> Bool {
 // Goes on past a link that can't be followed, so that the checklist has all that can be found, and
 // fails at the end.
 fn Search.check_thread(edit self, thread: Pid) {
+  claim if succeeds { were_links_followed(thread) }
+  claim if succeeds and not old @has_checked_memory { Search.check_memory(_, thread) returned _ }
+
   var failures = List<io.Error>()
   @check_link(thread, :executable) catch e { failures.push(e) }
   @check_link(thread, :root_folder) catch e { failures.push(e) }
@@ -85,16 +106,36 @@ fn Search.check_thread(edit self, thread: Pid) {
     @check_memory(thread) catch e { failures.push(e) }
   }
 
-  for descriptor in procfs.descriptors_of(thread) {
+  descriptors = procfs.descriptors_of(thread)
+  for at, descriptor in descriptors {
+    invariant if failures.is_empty() {
+      every done in descriptors[..at] { was_followed(thread, :descriptor(done)) }
+    }
+
     @check_link(thread, :descriptor(descriptor)) catch e { failures.push(e) }
   }
 
   if failures.first() is some(failure) { fail failure }
 }
 
+spec fn were_links_followed(thread: Pid) -> Bool {
+  was_followed(thread, :executable)
+    and was_followed(thread, :root_folder)
+    and was_followed(thread, :working_folder)
+    and any procfs.descriptors_of(asked) returned numbers {
+      asked == thread and every number in numbers { was_followed(thread, :descriptor(number)) }
+    }
+}
+
+spec fn was_followed(thread: Pid, link: Link) -> Bool {
+  Search.follow_link(_, thread, link) returned _
+}
+
 // A look at a link takes several system calls, and fails, even with `denied`, if the descriptor is
 // closed or reopened between them. So only a failure that lasts is believed.
 fn Search.check_link(edit self, thread: Pid, link: Link) {
+  claim if succeeds { was_followed(thread, link) }
+
   for attempt in 1..=link_attempts {
     @follow_link(thread, link) catch e {
       if attempt == link_attempts { fail e }

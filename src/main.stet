@@ -6,6 +6,7 @@ import ./holds { Pid }
 import ./inspection
 import ./report
 import ./surveys { Verdict }
+import ./procfs
 
 // Explains why the given processes still use a folder, and lists the gentlest steps that free it.
 // Exits with 0 if it's free, 1 if it's in use, 2 for a mistake, and 3 if it can't tell.
@@ -17,6 +18,10 @@ data Options {
 type Pids = List<Pid> where it.size > 0
 
 Options is cli.Cli { folder as "FOLDER", processes as "PID" }
+
+// The program only looks. package.stet limits what run_readlink may run.
+claim never uses files except [files.read, procfs.run_readlink]
+claim never uses programs except [procfs.run_readlink]
 
 table exit_code(verdict: Verdict) -> u8 {
   :free    => 0
