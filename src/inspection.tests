@@ -93,6 +93,22 @@ test "a mapping that can't be understood is a failure" {
   expect inspect_shop(10).failure?.reason == :unsupported
 }
 
+test "a stat, a thread or a descriptor that can't be understood is a failure" {
+  start(FakeProcess { pid: 10 })
+  io.save(
+    system.any_path("/proc/10/{each("stat", "task/0", "task/new", "fd/new")}"),
+    "a new format",
+  )
+  expect inspect_shop(10).failure?.reason == :unsupported
+}
+
+test "a second thread that's denied is a failure, though the first was checked" {
+  start(FakeProcess { pid: 10, thread_count: 2 })
+  start(FakeProcess { pid: 11, thread_of: 10 })
+  Fs.denied = ["/proc/11/{each("exe", "root", "cwd", "fd")}"]
+  expect inspect_shop(10).failure?.reason == :denied
+}
+
 test "one link that can't be followed doesn't hide the next" {
   start(FakeProcess { pid: 10, descriptors: [(3, "/shop-old/log"), (4, "/shop/log")] })
   Fs.denied = ["/proc/10/fd/3"]

@@ -2,10 +2,11 @@
 """Tests the built program against the real kernel."""
 import os
 import shutil
+import subprocess
 import unittest
 from pathlib import Path
 
-from harness import ShopTest
+from harness import PROGRAM, ShopTest
 
 
 def mapping(path, protection):
@@ -182,6 +183,14 @@ class Gaps(ShopTest):
         os.chmod("shop/src", 0)
         self.check([self.hold("")], 3, [])
         self.check([pid], 1, ["Close ./src/key"])
+
+    def test_report_that_cannot_be_written(self):
+        with open("/dev/full", "w") as full:
+            result = subprocess.run(
+                [PROGRAM, "shop", str(self.hold(""))], stdout=full, stderr=subprocess.PIPE,
+                timeout=120)
+        self.assertEqual(result.returncode, 2)
+        self.assertIn(b"the report was lost", result.stderr)
 
     def test_zombie_and_then_gone(self):
         pid = os.fork() or os._exit(0)
