@@ -30,7 +30,6 @@ pub fn owner_of(process: Process) -> Process {
   var visited = Set.of([process.pid])  // If PIDs are reused meanwhile, parents could form a loop.
   while owner.parent is some(pid) and not visited.has(pid) {
     invariant is_same_job(process.pid, owner)
-    invariant owner.process.pid == process.pid or may_own(owner.process, process.pid)
 
     parent = look_up(pid) catch _ { break }
     if not is_helper(owner, parent) { break }

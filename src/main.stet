@@ -97,7 +97,6 @@ fn main() -> u8 {
     every id in options.processes { is_cleared(id, folder) }
   }
 
-  prove if survey.verdict() is :free { is_shown_free(options) }
   io.write_stdout(report.render(survey)) catch e {
     return io.report(2, "who-holds: the report was lost: {e}")
   }

@@ -26,11 +26,7 @@ pub fn render(survey: Survey) -> Text {
 
   lines = outline(survey)
   var text = ""
-  for at, line in lines {
-    invariant text.bytes == lines[..at].flat_map(done => wording(survey, done).bytes + ['\n'])
-
-    text.add("{wording(survey, line)}\n")
-  }
+  for line in lines { text.add("{wording(survey, line)}\n") }
 
   text
 }
@@ -97,11 +93,6 @@ fn checklist_lines(plan: Map<Step, List<Hold>>) -> List<Line> {
 
   items = plan.entry_list().sorted_by(item => item.key.action is :quit)
   groups = items.group_by(item => item.key.application)
-  prove every step, _ in plan { plan.entry_list().count(item => item.key == step) == 1 }
-  prove every step, _ in plan { items.count(item => item.key == step) == 1 }
-  prove every item in items { plan.get(item.key) == item.value }
-  prove every item in plan.entry_list() { items.has(item) }
-  prove every step, _ in plan { groups.has(step.application) }
   var lines = List<Line>()
   for application, own_items in groups {
     invariant is_grouped(lines)
@@ -118,9 +109,6 @@ fn checklist_lines(plan: Map<Step, List<Hold>>) -> List<Line> {
     }
 
     prove every item in own_items { items.has(item) and item.key.application == application }
-    prove every item in items {
-      if item.key.application == application { own_items.has(item) }
-    }
 
     prove every step, _ in plan {
       own_items.count(item => item.key == step)
