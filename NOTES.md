@@ -8,6 +8,10 @@
   checked unless they're listed too. Their ancestors are only read to name the application.
 - **Is a PID that doesn't exist one that "couldn't be inspected"?** For now, yes, since it may be a
   typing mistake for the real holder.
+- **Does a deleted file count if its holder knew it by a path outside the folder,** as through a bind
+  mount or in a container? For now, no, since nothing is left to tie it to the folder. On Btrfs and
+  overlayfs, nor does a file that's only mapped through a deleted hard link outside, since that
+  looks just like shared memory with the same inode number.
 
 ## Rules that must always hold
 1. Every hold that's found is released by a step of my checklist.
@@ -34,7 +38,7 @@
   container, and which has another device but the inode number of something in the folder.
 - FOLDER may be a symbolic link. Links inside it aren't followed, but mounts inside it are entered.
 - If the folder is renamed during a run, the processes that are checked from then on count as not
-  fully inspected.
+  fully inspected. So do all of them if the folder's absolute path can't be looked up.
 - A file that was moved out of the folder no longer counts.
 - Paths in the report start at the folder, which is `./`. A name with control characters or invalid
   UTF-8 is shown with escapes such as `\n` and `\xff`. A process's name that begins with a space or

@@ -44,20 +44,41 @@ listening sockets, or a document that an editor has read and closed. It runs `re
 deleted files.
 
 ## What's proved
-- The planned checklist covers every hold, and each step releases a hold that no other step does.
-- It only quits an application that has a hold which leaving and closing can't release. Both of
-  these take the table above as what a step does, and assume that helpers end with their application.
-- Every process in the survey is inspected, and nothing that an inspection finds is dropped.
-- The verdict is "free" just if the scan of the folder reported nothing unreadable, and no
-  inspection reported a hold or a failure. No other verdict exits with 0.
-- A file that the scan saw counts under any name. Any other counts just if its path goes through
-  the folder itself, which a path in `shop-old` never does for `shop`.
+**The checklist**
+- It covers every hold, and each step releases a hold that no other step does. It only quits an
+  application that has a hold which leaving and closing can't release. This takes the table above
+  as what a step does, and assumes that helpers end with their application.
+- The report prints each of those steps once, under its own application's PID, and in the words for
+  its action. It has a line for every hold, and for everything that couldn't be inspected.
+- The spelling of names and reasons is only tested, and so is that a name can't pass for a step.
+
+**The verdict**
+- Apart from `--help`, exit code 0 means that the scan of the given folder reported nothing
+  unreadable, and that for every given ID, its process's inspection reported no hold and no failure.
+  No other process is inspected.
+- "In use" means that an inspection found a hold, and anything else that isn't free is "can't tell".
+  Each has its exit code, unless the report couldn't be written.
+- The holds are just those that the inspections found, each under the owner that was worked out for
+  its process. That's the process itself, or else one in the same process group and control groups
+  that isn't PID 1 or a listed launcher. Choosing the right one of those is only tested.
+
+**Finding holds**
+- An inspection that reports no failure has checked each thread that /proc listed, or seen that it's
+  no longer running. Checking a thread follows its executable, its folders and each descriptor that
+  was listed. What's made of each link, and of the mappings, is only tested.
+- Given a held file's identity and path, one that the scan saw counts under any name. Any other
+  counts just if its path goes through the folder itself, which a path in `shop-old` never does for
+  `shop`. Finding that identity and path is only tested.
 
 ## What's only tested
-Scanning the folder, reading /proc and noticing when that fails, turning the given IDs into
-processes, deciding which application owns each, and printing the checklist. The tests use a
-simulated /proc, where each call is also made to fail in turn, and real processes. Btrfs, overlayfs,
-containers and root folders are only simulated.
+Scanning the folder, reading /proc and noticing when either fails, and the parts named above.
+- On a simulated /proc, each file call is made to fail in turn: once, ten times running, and for
+  good. That's done for each kind of hold, on present and deleted files, in a first or second thread.
+- Generated reports are read back as a user would read them, and their steps tried on the holds.
+- Scripts run the built program on real processes. Btrfs, overlayfs, containers, root folders and a
+  rename during a run are only simulated.
 
-The limits in package.stet are checked at run time. They let it write no file, and run nothing but
-`readlink`.
+## What's checked
+The compiler checks that the program only reads files, and that just one function starts or signals
+a process. The limits in package.stet, which are checked at run time, let it write no file and run
+nothing but `readlink`.
