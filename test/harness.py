@@ -55,11 +55,14 @@ class ShopTest(unittest.TestCase):
         process = self.spawn(sys.executable, "-c", f"{HOLDER}\n{code}\nready()")
         return int(process.stdout.readline())
 
-    def check(self, pids, exit_code, steps, folder="shop", **options):
-        """Expects exactly these steps, and returns the report."""
-        result = subprocess.run(
+    def survey(self, pids, folder="shop", **options):
+        return subprocess.run(
             [PROGRAM, folder, *map(str, pids)], capture_output=True, encoding="utf-8",
             preexec_fn=drop_capabilities, timeout=120, **options)
+
+    def check(self, pids, exit_code, steps, folder="shop", **options):
+        """Expects exactly these steps, and returns the report."""
+        result = self.survey(pids, folder, **options)
         lines = result.stdout.splitlines()
         found = [line.removeprefix("  [ ] ") for line in lines if line.startswith("  [ ] ")]
         self.assertEqual(

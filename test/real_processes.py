@@ -105,6 +105,19 @@ class Names(ShopTest):
         self.check(pids, 1, ["Close ./src/plan", "Quit"], folder="store")
         self.check(pids, 0, [])
 
+    def test_renamed_during_the_run(self):
+        pids = [self.hold("os.chdir('shop/src')"), self.hold("file = open('shop/notes')"),
+                self.hold(mapping("shop/notes", DATA))]
+        self.hold("""
+def shuffle():
+    while True:
+        for old, new in ('src', 'lib'), ('notes', 'plan'), ('lib', 'src'), ('plan', 'notes'):
+            os.rename(f'shop/{old}', f'shop/{new}')
+threading.Thread(target=shuffle).start()""")
+        for pid in pids * 100:
+            result = self.survey([pid])
+            self.assertIn(result.returncode, (1, 3), result.stdout)
+
     def test_file_moved_out_and_replaced(self):
         pid = self.hold("file = open('shop/notes')")
         os.rename("shop/notes", "notes")
