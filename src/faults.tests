@@ -2,9 +2,10 @@
 import exec { FakeExec, FakeStreams, Script, Scripts }
 import file_details
 import io
+import system
 import ./folders { Folder }
 import ./holds { Kind }
-import ./machine { FakeProcess, HideUnlinked, start }
+import ./machine { FakeProcess, HideUnlinked, JustRenamed, start }
 import ./surveys { Survey, conduct }
 import ./checklist
 
@@ -146,6 +147,35 @@ test "renaming the folder after its scan doesn't free it, even if another takes 
   survey = survey_of(folder)
   expect survey.verdict() == if is_deleted { :unknown } else { :in_use }
   expect survey.uninspected.map(((_, failure)) => failure.reason) == [:changed]
+}
+
+// Each name that /proc gives is out of date by the time that it's looked up.
+fn survey_during_rename(folder: Folder, from: Str, to: Str) -> Survey {
+  for thread in io.list_names("/proc") {
+    io.save("/proc/{thread}/maps", io.read_text("/proc/{thread}/maps").replace(to, from))
+  }
+
+  with Disk = JustRenamed { from, to } { survey_of(folder) }
+}
+
+test "renaming a held file or its subfolder during the run doesn't hide it" {
+  kind = each(Kind.all)
+  early_scan = Folder.scan("/shop")  // A rename can hide a file from the scan too.
+  io.rename("/shop-old", "/shop/new")
+  folder = if each(false, true) { early_scan } else { Folder.scan("/shop") }
+  path = "/shop/new/{file_for(kind)}"
+  start_holding(kind, path, each(Holder.all))
+
+  // The former name leads nowhere, or to a file that has taken its place.
+  (from, to) = each(("/shop/old", path), ("/shop/notes.md", path), ("/shop/old", "/shop/new"))
+  expect survey_during_rename(folder, from, to).accounts_for(kind)
+}
+
+test "renaming a sibling's file during the run doesn't make it count" {
+  kind = each(Kind.all)
+  path = "/shop-old/{file_for(kind)}"
+  start_holding(kind, path, each(Holder.all))
+  expect survey_during_rename(Folder.scan("/shop"), "/shop-old/old", path).verdict() == :free
 }
 
 test "a file that's both open and mapped has one step, even once it's deleted" {

@@ -92,3 +92,18 @@ pub HideUnlinked is Disk {
   forward sync_yielding, resize, reserve, truncate_and_reopen, size, stat_file, lock, is_locked
   forward sync_parent, unlink, keep_open, free_space, close
 }
+
+// Links resolve to the paths that they had just before a rename.
+pub data JustRenamed { from: Text, to: Text }
+
+pub JustRenamed is Disk {
+  fn real_path(self, path: Path) -> Disk.real_path {
+    answer = Disk.real_path(path)
+    if answer is :ok(real) { :ok(real.replace(@to, @from)) } else { answer }
+  }
+
+  forward open, open_like, open_to_change, open_above, save_target, draft, draft_in_turn, draft_like
+  forward create_to_replace, publish, copy_range, read_at, read_at_yielding, write_at, sync
+  forward sync_yielding, resize, reserve, truncate_and_reopen, size, stat_file, lock, is_locked
+  forward sync_parent, unlink, keep_open, free_space, close
+}
