@@ -36,6 +36,9 @@
 - Holds that were found in a process that couldn't be fully inspected still get their steps.
 - A process counts as not inspected if it maps a file whose path can't be checked from here, as in a
   container, and which has another device but the inode number of something in the folder.
+- So does one that holds a file whose path is in the folder, but which the scan didn't see and the
+  path doesn't lead to, as during a rename or under a later mount. A container's files on its own
+  device are exempt.
 - FOLDER may be a symbolic link. Links inside it aren't followed, but mounts inside it are entered.
 - If the folder is renamed during a run, the processes that are checked from then on count as not
   fully inspected. So do all of them if the folder's absolute path can't be looked up.

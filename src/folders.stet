@@ -7,7 +7,11 @@ import unix
 import ./holds { FileId, Place }
 
 // The absolute path by which a process came to a file.
-pub type Name = current(Text) | deleted(Text) | unknown
+pub type Name =
+  | current(Text)
+  | deleted(Text)
+  | unconfirmed(Text)  // It leads to another file or to none, as it does just after a rename.
+  | unknown
 
 pub data Unreadable { path: Text, reason: system.FsError }
 
@@ -60,6 +64,12 @@ fn Folder.add(edit self, file: FileId, take path: Text) {
 // Whether the file is on one of the folder's file systems. If it isn't, its name needn't be found.
 pub fn Folder.shares_device_with(self, file: FileId) -> Bool { @devices.has(file.device) }
 
+// Whether the name goes through the folder, wherever it leads now.
+pub fn Folder.encloses(self, name: Name) -> Bool {
+  name is :current(path) | :deleted(path) | :unconfirmed(path)
+    and path_below(@path, path) is not none
+}
+
 // Returns none unless the name is in the folder, and all of the folder is on one device.
 pub fn Folder.device_for(self, name: Name) -> Int? {
   if name is :current(path) | :deleted(path) and path_below(@path, path) is not none {
@@ -81,7 +91,7 @@ pub fn Folder.locate(self, file: FileId, name: Name) -> Place? {
   claim (result is not none)
     == (@contents.has(file) or match name {
       :current(path) | :deleted(path) => is_within(@path.bytes, path.bytes)
-      :unknown => false
+      :unconfirmed(_) | :unknown => false
     })
 
   if name is :current(path) and path_below(@path, path) is some(below) { return :at(below) }

@@ -157,8 +157,8 @@ fn Search.follow_link(edit self, thread: Pid, link: Link) {
     return @examine(link.kind(), file, :unknown)
   }
 
-  @named.add((link, file))
   @examine(link.kind(), file, name_of(file, target, look_up(target)))
+  @named.add((link, file))
 }
 
 fn Link.path_for(self, thread: Pid) -> Path {
@@ -183,25 +183,41 @@ fn Link.kind(self) -> Kind {
 // A file is mapped in several parts, and is a library if any of them is code.
 fn Search.check_memory(edit self, thread: Pid) {
   mappings = procfs.mappings_of(thread).filter(mapping => mapping.file.inode != 0)
-  var unidentified: Text? = none
+  is_in_container = has_own_root(thread)
+  var failures = List<io.Error>()
   for (mapped, path), parts in mappings.group_by(mapping => (mapping.file, mapping.path)) {
     lookup = look_up(path)
     file = identify_mapped(mapped, lookup, @folder.device_for(name_of(mapped, path, lookup)))
     if @sighted.has((:executable, file)) { continue }
     kind: Kind = if parts.any(part => part.is_executable) { :library } else { :mapped_data }
     name = name_of(file, path, lookup)
-    @examine(kind, file, name)
+
+    // A container's own file can have any path, even one that's in the folder here.
+    is_foreign = is_in_container and not @folder.shares_device_with(file)
+    if not (is_foreign and name is :unconfirmed(_)) {
+      @examine(kind, file, name) catch e { failures.push(e) }
+    }
 
     is_unconfirmed = not path.is_empty() and lookup != :found(file)
-    if is_unconfirmed and may_be_hidden_in(@folder, file, name) { unidentified = path }
+    if is_unconfirmed and may_be_hidden_in(@folder, file, name) {
+      failures.push(io.Error {
+        path: "{path} (a mapped file that may be in the folder)",
+        reason: :other,
+      })
+    }
   }
 
-  if unidentified is some(path) {
-    fail io.Error { path: "{path} (a mapped file that may be in the folder)", reason: :other }
-  }
+  if failures.last() is some(failure) { fail failure }
 
   // Threads share their memory, so once is enough, unless this one let go of it meanwhile.
   @has_checked_memory = identify(procfs.executable_link(thread)) is not none
+}
+
+// In doubt this is false, which rules out no file.
+fn has_own_root(thread: Pid) -> Bool {
+  look_up("/proc/{thread}/root") is :found(theirs)
+    and look_up("/") is :found(ours)
+    and theirs != ours
 }
 
 // A mapping whose path doesn't confirm it may have the wrong device, so its inode is cause for
@@ -215,7 +231,18 @@ fn may_be_hidden_in(folder: Folder, mapped: FileId, name: Name) -> Bool {
 }
 
 fn Search.examine(edit self, kind: Kind, file: FileId, name: Name) {
-  place = @folder.locate(file, name) else return
+  // A file that has a name in the folder is never passed over in silence.
+  claim if succeeds and @folder.encloses(name) { @sighted.has((kind, file)) }
+
+  place = @folder.locate(file, name) else {
+    // A rename can hide a file from the scan, and then outdate its name too.
+    if name is :unconfirmed(path) and @folder.encloses(name) {
+      fail io.error(system.any_path(path), :changed)
+    }
+
+    return
+  }
+
   if @sighted.has((kind, file)) { return }
   @sighted.add((kind, file))
   @sightings.push(Sighting { kind, file, place })
@@ -245,5 +272,5 @@ fn name_of(file: FileId, path: Str, lookup: Lookup) -> Name {
   if path.strip_suffix(" (deleted)") is some(former) { return :deleted(former) }
 
   // A path that can't be checked is believed, since missing a hold is the worse mistake.
-  if lookup is :failed { :current(path) } else { :unknown }
+  if lookup is :failed { :current(path) } else { :unconfirmed(path) }
 }

@@ -122,7 +122,8 @@ test "a process that doesn't exist wasn't inspected" {
 }
 
 test "a container's file of the same path isn't ours" {
-  start(FakeProcess { pid: 10 })
+  io.make_folders("/container")
+  start(FakeProcess { pid: 10, root_folder: "/container" })
   io.save("/proc/10/maps", "0-1 r-xp 0 fff:ff 987654321 /shop/{each("plugin.so", "other.so")}\n")
   expect held_by(10).is_empty()
 }
