@@ -49,6 +49,13 @@ test "nothing in a sibling folder is found" {
   expect held_by(10).is_empty()
 }
 
+test "a sibling's file isn't found by an inode that was the folder's at the scan" {
+  folder = Folder.scan("/shop")
+  io.rename("/shop/log", "/shop-old/new")  // It looks the same if a deleted file's inode is reused.
+  start(FakeProcess { pid: 10, descriptors: [(3, "/shop-old/new")] })
+  expect inspect(10, folder).held() == []
+}
+
 test "a thread's own holds are found, even after the main thread has ended" {
   start(FakeProcess { pid: 10, state: each("S", "Z"), thread_count: 2 })
   start(FakeProcess { pid: 11, thread_of: 10, working_folder: "/shop" })
