@@ -178,6 +178,25 @@ test "renaming a sibling's file during the run doesn't make it count" {
   expect survey_during_rename(Folder.scan("/shop"), "/shop-old/old", path).verdict() == :free
 }
 
+test "a file that leaves the folder after the scan isn't reported as being in it" {
+  kind = each(Kind.all)
+  folder = Folder.scan("/shop")
+  io.rename("/shop/{file_for(kind)}", "/shop-old/new")
+  if each(false, true) { io.save("/shop/{file_for(kind)}", "another file") }
+  path = if each(false, true) { machine.delete("/shop-old/new") } else { "/shop-old/new" }
+  start_holding(kind, path, each(Holder.all))
+  expect survey_of(folder).holds == []
+}
+
+test "a file that's held under a name outside isn't lost by a rename after the scan" {
+  kind: Kind = each(:open_file, :output, :executable, :mapped_data, :library)
+  file_details.make_hard_link("/shop/data.db", "/alias")
+  folder = Folder.scan("/shop")
+  io.rename("/shop/data.db", "/shop/src/data.db")
+  start_holding(kind, "/alias", each(Holder.all))
+  expect survey_of(folder).accounts_for(kind)
+}
+
 test "a file that's both open and mapped has one step, even once it's deleted" {
   path = if each(false, true) { machine.delete("/shop/data.db") } else { "/shop/data.db" }
   start_with_readlink(FakeProcess { pid: 10, descriptors: [(3, path)], mappings: [("rw-s", path)] })
