@@ -42,7 +42,8 @@
 - FOLDER may be a symbolic link. Links inside it aren't followed, but mounts inside it are entered.
 - If the folder is renamed during a run, the processes that are checked from then on count as not
   fully inspected. So do all of them if the folder's absolute path can't be looked up.
-- A file that was moved out of the folder no longer counts.
+- A file that was moved out of the folder no longer counts. If a file that's held under a name
+  outside leaves its place in the folder during the run, its holder counts as not inspected.
 - Paths in the report start at the folder, which is `./`. A name with control characters or invalid
   UTF-8 is shown with escapes such as `\n` and `\xff`. A process's name that begins with a space or
   `[` is put in quotes, so that it can't pass for a step.

@@ -79,6 +79,9 @@ pub fn Folder.device_for(self, name: Name) -> Int? {
   none
 }
 
+// Returns the absolute path at which the scan saw the file.
+pub fn Folder.scanned_path(self, file: FileId) -> Text? { "{@path}/{try @contents.get(file)}" }
+
 pub fn Folder.has_inode(self, inode: Int) -> Bool {
   @devices.any(device => @contents.has(FileId { device, inode }))
 }

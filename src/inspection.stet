@@ -244,8 +244,20 @@ fn Search.examine(edit self, kind: Kind, file: FileId, name: Name) {
   }
 
   if @sighted.has((kind, file)) { return }
+  if not @folder.encloses(name) { check_still_inside(@folder, file) }
   @sighted.add((kind, file))
   @sightings.push(Sighting { kind, file, place })
+}
+
+// Since the scan, a file may have been moved out, or deleted and its inode given to another. It may
+// also just have been renamed, so if it's gone from its place there's no telling.
+fn check_still_inside(folder: Folder, file: FileId) {
+  path = folder.scanned_path(file) else panic("a file that's named outside was found by the scan")
+  lookup = look_up(path)
+  is_gone = lookup is not :failed and lookup != :found(file)
+  if is_gone and look_up(folder.path) == :found(folder.id) {
+    fail io.error(system.any_path(path), :changed)
+  }
 }
 
 fn identify(path: Path) -> FileId? { folders.id_of(try file_details.metadata(path, true)) }
