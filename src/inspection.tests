@@ -56,6 +56,16 @@ test "a sibling's file isn't found by an inode that was the folder's at the scan
   expect inspect(10, folder).held() == []
 }
 
+test "a folder that's renamed and back during the run may have hidden a deleted library" {
+  start(FakeProcess { pid: 10 })
+  folder = Folder.scan("/shop")
+  Fs.time += 1_000_000
+  io.rename("/shop", "/store")
+  io.save("/proc/10/maps", "0-1 r-xp 0 fff:ff 8 /store/a.so (deleted)\n")
+  io.rename("/store", "/shop")
+  expect inspect(10, folder).failure?.reason == :changed
+}
+
 test "a thread's own holds are found, even after the main thread has ended" {
   start(FakeProcess { pid: 10, state: each("S", "Z"), thread_count: 2 })
   start(FakeProcess { pid: 11, thread_of: 10, working_folder: "/shop" })
