@@ -149,6 +149,28 @@ test "renaming the folder after its scan doesn't free it, even if another takes 
   expect survey.uninspected.map(((_, failure)) => failure.reason) == [:changed]
 }
 
+test "renaming the folder and back after its scan doesn't free it" {
+  kind = each(Kind.all)
+  _ = machine.delete("/shop/{file_for(kind)}")
+  folder = Folder.scan("/shop")
+  Fs.time += 1_000_000
+  for top in ["", "/unlinked"] {
+    io.rename(system.any_path("{top}/shop"), system.any_path("{top}/store"))
+  }
+
+  start_holding(kind, "/unlinked/store/{file_for(kind)}", each(Holder.all))
+  io.rename("/store", "/shop")
+  expect survey_of(folder).verdict() == :unknown
+}
+
+test "adding a file to the folder after its scan doesn't pass for a rename" {
+  start(FakeProcess { pid: 10 })
+  folder = Folder.scan("/shop")
+  Fs.time += 1_000_000
+  io.save("/shop/new", "")
+  expect survey_of(folder).verdict() == :free
+}
+
 // Each name that /proc gives is out of date by the time that it's looked up.
 fn survey_during_rename(folder: Folder, from: Str, to: Str) -> Survey {
   for thread in io.list_names("/proc") {
