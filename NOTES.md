@@ -42,6 +42,8 @@
 - FOLDER may be a symbolic link. Links inside it aren't followed, but mounts inside it are entered.
 - If the folder is renamed during a run, the processes that are checked from then on count as not
   fully inspected. So do all of them if the folder's absolute path can't be looked up.
+- If the folder changes in any other way during a run, as by a new file at its top, a process that
+  holds a deleted file from elsewhere counts as not inspected. A rename and back looks the same.
 - A file that was moved out of the folder no longer counts. If a file that's held under a name
   outside leaves its place in the folder during the run, its holder counts as not inspected.
 - Paths in the report start at the folder, which is `./`. A name with control characters or invalid

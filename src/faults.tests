@@ -160,6 +160,7 @@ test "renaming the folder and back after its scan doesn't free it" {
 
   start_holding(kind, "/unlinked/store/{file_for(kind)}", each(Holder.all))
   io.rename("/store", "/shop")
+  if each(false, true) { io.save("/shop/new", "") }
   expect survey_of(folder).verdict() == :unknown
 }
 

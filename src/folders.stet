@@ -18,6 +18,7 @@ pub data Unreadable { path: Text, reason: system.FsError }
 pub type Folder {
   pub readonly path: Text,  // Absolute, with links resolved.
   pub readonly id: FileId,
+  pub readonly changed: system.FileTime,  // A rename sets this, as does any change to its names.
   pub readonly unreadable: List<Unreadable> = [],
   contents: Map<FileId, Text> = Map(),
   devices: Set<Int> = Set(),
@@ -30,7 +31,8 @@ pub fn id_of(metadata: unix.Metadata) -> FileId {
 // Notes the identity of everything in the folder. Symbolic links inside it aren't followed.
 pub fn Folder.scan(path: Path) -> Folder {
   top = io.Folder.open_to_read(path)
-  var folder = Folder { path: io.real_path(path), id: id_of(file_details.metadata_of(top)) }
+  own = file_details.metadata_of(top)
+  var folder = Folder { path: io.real_path(path), id: id_of(own), changed: own.changed }
   folder.add(folder.id, "")
   file_trees.walk_in(top, entry => {
     folder.visit(entry)

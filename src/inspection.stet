@@ -24,6 +24,7 @@ type Search {
   // two descriptors can have different names for one file, of which only one was in the folder.
   named: Set<(Link, FileId)> = Set(),
   has_checked_memory: Bool = false,
+  has_ruled_out_deleted_file: Bool = false,
 }
 
 pub fn inspect(process: Pid, folder: Folder) -> Inspection {
@@ -33,7 +34,7 @@ pub fn inspect(process: Pid, folder: Folder) -> Inspection {
   var search = Search { folder }
   {
     search.check_process(process)
-    check_unmoved(folder)
+    search.check_unmoved()
   } catch e {
     return Inspection { sightings: search.sightings, failure: e }
   }
@@ -52,10 +53,12 @@ spec fn was_checked_or_gone(thread: Pid) -> Bool {
 }
 
 // A deleted file is known only by its path, so it would be missed if the folder had been renamed
-// since its scan.
-fn check_unmoved(folder: Folder) {
-  path = system.any_path(folder.path)
-  if identify(path) != folder.id { fail io.error(path, :changed) }
+// since its scan, even for a moment.
+fn Search.check_unmoved(self) {
+  path = system.any_path(@folder.path)
+  now = file_details.metadata(path, true) else fail io.error(path, :changed)
+  may_have_missed_one = @has_ruled_out_deleted_file and now.changed != @folder.changed
+  if folders.id_of(now) != @folder.id or may_have_missed_one { fail io.error(path, :changed) }
 }
 
 // A thread can have a working folder and descriptors of its own, and can outlive the main thread,
@@ -240,6 +243,7 @@ fn Search.examine(edit self, kind: Kind, file: FileId, name: Name) {
       fail io.error(system.any_path(path), :changed)
     }
 
+    if name is :deleted(_) { @has_ruled_out_deleted_file = true }
     return
   }
 
