@@ -124,6 +124,13 @@ test "if readlink can't name a deleted file, there's no telling" {
   expect survey_of(Folder.scan("/shop")).verdict() == :unknown
 }
 
+test "a deleted file that's still open, but said to be missing, leaves no telling" {
+  kept = machine.delete("/shop/log")
+  start_with_readlink(FakeProcess { pid: 10, descriptors: [(3, kept)] })
+  io.remove(system.any_path(kept))
+  expect survey_of(Folder.scan("/shop")).verdict() == :unknown
+}
+
 test "whichever call fails, a file that's held under a name outside isn't overlooked" {
   kind: Kind = each(:open_file, :output, :executable, :mapped_data, :library)
   file_details.make_hard_link("/shop/data.db", "/alias")
