@@ -131,6 +131,25 @@ test "a deleted file that's still open, but said to be missing, leaves no tellin
   expect survey_of(Folder.scan("/shop")).verdict() == :unknown
 }
 
+test "a held file that's said to be missing casts doubt just on the folder that it was in" {
+  kind = each(Kind.all)
+  top = each("/shop", "/shop-old")
+  kept = machine.delete("{top}/{file_for(kind)}")
+  start_holding(kind, kept, each(Holder.all))
+  if kind is :executable {  // A running program is mapped too.
+    for thread in io.list_names("/proc") {
+      io.save("/proc/{thread}/maps", "0-1 r-xp 0 fff:ff 8 {machine.kernel_name(kept)}\n")
+    }
+  }
+
+  io.remove_tree(system.any_path(kept))
+  folder = Folder.scan("/shop")
+  expect (survey_of(folder).verdict() is :free) == (top == "/shop-old")
+  if top == "/shop" {
+    for_each_failure(() => { expect survey_of(folder).verdict() is not :free })
+  }
+}
+
 test "whichever call fails, a file that's held under a name outside isn't overlooked" {
   kind: Kind = each(:open_file, :output, :executable, :mapped_data, :library)
   file_details.make_hard_link("/shop/data.db", "/alias")

@@ -212,6 +212,13 @@ class Gaps(ShopTest):
         os.waitpid(pid, 0)
         self.check([pid], 3, [], folder=".")
 
+    def test_open_file_elsewhere_that_is_said_to_be_missing(self):
+        pid = self.hold("""
+child = os.fork() or os._exit(0)
+os.open(f'/proc/{child}/fd', os.O_PATH)
+os.wait()""")
+        self.check([pid], 0, [])
+
     def test_threads_and_descriptors_that_come_and_go(self):
         pid = self.hold("""
 def churn():
