@@ -39,6 +39,7 @@
 - So does one that holds a file whose path is in the folder, but which the scan didn't see and the
   path doesn't lead to, as during a rename or under a later mount. A container's files on its own
   device are exempt.
+- So does one that holds a file from the folder which its file system calls missing.
 - FOLDER may be a symbolic link. Links inside it aren't followed, but mounts inside it are entered.
 - If the folder is renamed during a run, the processes that are checked from then on count as not
   fully inspected. So do all of them if the folder's absolute path can't be looked up.

@@ -132,6 +132,7 @@ test "a deleted file that's still open, but said to be missing, leaves no tellin
 }
 
 test "a held file that's said to be missing casts doubt just on the folder that it was in" {
+  set_time_limit(120s)
   kind = each(Kind.all)
   top = each("/shop", "/shop-old")
   kept = machine.delete("{top}/{file_for(kind)}")

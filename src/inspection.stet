@@ -152,7 +152,7 @@ fn Search.check_link(edit self, thread: Pid, link: Link) {
 // The kernel follows these links to the file itself, even one that has no name left.
 fn Search.follow_link(edit self, thread: Pid, link: Link) {
   path = link.path_for(thread).any_links()
-  file = identify(path) else return  // It has been closed.
+  file = identify(path) else return check_let_go(@folder, thread, link)
   is_known = @sighted.has((link.kind(), file)) or @named.has((link, file))
   if is_known or not @folder.shares_device_with(file) { return }
   target = procfs.target_of(path) catch e {
@@ -162,6 +162,16 @@ fn Search.follow_link(edit self, thread: Pid, link: Link) {
 
   @examine(link.kind(), file, name_of(file, target, look_up(target)))
   @named.add((link, file))
+}
+
+// A link that leads nowhere has usually been closed. But some file systems, such as FUSE and 9p,
+// may say that a deleted file is missing while it's still held.
+fn check_let_go(folder: Folder, thread: Pid, link: Link) {
+  if link is :executable { return }  // A kernel thread has none, and any other is mapped too.
+  path = link.path_for(thread).any_links()
+  if file_details.metadata(path, false) is none or not is_running(thread) { return }
+  target = procfs.target_of(path)
+  if folder.encloses(:unconfirmed(target)) { fail io.error(system.any_path(target), :missing) }
 }
 
 fn Link.path_for(self, thread: Pid) -> Path {
