@@ -58,6 +58,14 @@ os.chdir('/proc/self/fdinfo')""")
         pid = self.hold("log = open('shop/log', 'w'); os.dup2(log.fileno(), 2)")
         self.assertIn("it sends its output to ./log\n", self.check([pid], 1, ["Quit"]))
 
+    def test_script_is_not_quit_after_its_shell_is_upgraded(self):
+        shutil.copy(shutil.which("sh"), "sh")
+        Path("run.sh").write_text("#!./sh\nsh -c 'exec 2>shop/log; echo $$; read _'\nexit\n")
+        os.chmod("run.sh", 0o755)
+        job = int(self.spawn("./run.sh").stdout.readline())
+        os.remove("sh")
+        self.assertNotIn("run.sh", self.check([job], 1, ["Quit"]))
+
     def test_helper_shares_its_applications_step(self):
         helper = self.hold("file = open('shop/notes')\nif os.fork(): os.wait(); os._exit(0)")
         owner = os.getpgid(helper)
