@@ -1,6 +1,9 @@
-import ./machine { FakeProcess, start }
+import exec { FakeExec, FakeStreams, Script, Scripts }
+import system
+import ./machine { FakeProcess, HideUnlinked, start }
 
 with Fs, Disk, FileInfo, FileControl = machine.disk()
+with Exec, Scripts = FakeExec.new(), Net = FakeStreams.new()
 
 const helper = FakeProcess { pid: 11, name: "indexer", parent: 10, process_group: 10 }
 
@@ -17,6 +20,33 @@ test "a shell doesn't own what it starts, even under a script's name" {
   start(FakeProcess { pid: 9, name: "bash" })
   start(FakeProcess { pid: 10, name: each("bash", "run.sh"), executable: "/bin/bash" })
   start(helper)
+  expect owner(11) == 11
+}
+
+// Starts a program that has named itself run.sh, and returns the owner of its child.
+fn owner_under(program: Str, is_replaced: Bool) -> Pid {
+  io.make_folders("/bin")
+  io.save("/bin/{program}", "")
+  executable = if is_replaced { machine.delete("/bin/{program}") } else { "/bin/{program}" }
+  Exec.register("readlink", Script { steps: [:stdout(machine.kernel_name(executable))] })
+  start(FakeProcess { pid: 10, name: "run.sh", executable })
+  start(helper)
+  with Disk = HideUnlinked {} { owner(11) }
+}
+
+test "no launcher owns what it starts, whatever its version, and even after an upgrade" {
+  expect owner_under("{each(launchers)}{each("", "93", "-5.9")}", each(false, true)) == 11
+}
+
+test "any other program owns what it starts, even after an upgrade" {
+  expect owner_under(each("firefox", "python3.11", "shotwell"), each(false, true)) == 10
+}
+
+test "a program that can't be named may be a shell, so it owns nothing" {
+  start(FakeProcess { pid: 10, name: "run.sh" })
+  start(helper)
+  Fs.denied = ["/proc/10/exe"]
+  Exec.register("readlink", Script { code: 1 })
   expect owner(11) == 11
 }
 
