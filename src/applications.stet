@@ -8,7 +8,7 @@ pub data Process { pid: Pid, name: Text }
 
 data Relative {
   process: Process,
-  program: Text,
+  program: Text?,
   parent: Pid?,
   process_group: Int,
   control_groups: Text,
@@ -17,9 +17,11 @@ data Relative {
 // These programs start applications, and don't own them.
 const launchers: List<Text> = [
   "sh", "ash", "bash", "busybox", "csh", "dash", "fish", "ksh", "mksh", "nu", "tcsh", "zsh",
-  "init", "systemd", "login", "sshd", "screen", "tmux",
+  "bsd-csh", "init", "systemd", "login", "sshd", "screen", "tmux",
   "gnome-shell", "plasmashell", "cinnamon", "mate-panel", "xfce4-panel", "xfce4-session",
 ]
+
+const version_chars = ascii_set("0123456789.-")
 
 // Returns the main process of the application, which is the process itself or an ancestor.
 pub fn owner_of(process: Process) -> Process {
@@ -44,7 +46,8 @@ spec fn may_own(owner: Process, helper: Pid) -> Bool {
   any look_up(_) returned found {
     found.process == owner
       and owner.pid != 1
-      and not launchers.has(found.program)
+      and found.program is some(program)
+      and not launchers.has(program)
       and is_same_job(helper, found)
   }
 }
@@ -59,7 +62,8 @@ spec fn is_same_job(pid: Pid, other: Relative) -> Bool {
 
 // A shell gives each job a process group, and a desktop gives each application a control group.
 fn is_helper(child: Relative, parent: Relative) -> Bool {
-  is_launcher = parent.process.pid == 1 or launchers.has(parent.program)
+  program = parent.program else return false  // It may be a shell.
+  is_launcher = parent.process.pid == 1 or launchers.has(program)
   not is_launcher
     and child.process_group == parent.process_group
     and child.control_groups == parent.control_groups
@@ -69,15 +73,17 @@ fn look_up(pid: Pid) -> Relative {
   stat = procfs.stat_of(pid)
   Relative {
     process: Process { pid, name: stat.name },
-    program: program_of(pid) else stat.name,
+    program: program_of(pid),
     parent: stat.parent,
     process_group: stat.process_group,
     control_groups: procfs.control_groups_of(pid),
   }
 }
 
-// A shell that runs a script is named after the script, so its executable is the better guide.
+// A shell that runs a script is named after the script, so its executable is the better guide. That
+// may have been deleted by an upgrade, and may have a version in its name, as ksh93 has.
 fn program_of(pid: Pid) -> Text? {
-  path = io.real_path(procfs.executable_link(pid)) catch _ { return none }
-  path.cut_last('/').1
+  path = procfs.target_of(procfs.executable_link(pid)) catch _ { return none }
+  file_name = try path.trim_suffix(" (deleted)").cut_last('/').1
+  file_name.trim_chars(version_chars)
 }
