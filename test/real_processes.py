@@ -58,6 +58,9 @@ os.chdir('/proc/self/fdinfo')""")
         pid = self.hold("log = open('shop/log', 'w'); os.dup2(log.fileno(), 2)")
         self.assertIn("it sends its output to ./log\n", self.check([pid], 1, ["Quit"]))
 
+    def test_document_that_got_the_number_of_closed_output(self):
+        self.check([self.hold("os.close(2); file = open('shop/notes')")], 1, ["Close ./notes"])
+
     def test_script_is_not_quit_after_its_shell_is_upgraded(self):
         shutil.copy(shutil.which("sh"), "sh")
         Path("run.sh").write_text("#!./sh\nsh -c 'exec 2>shop/log; echo $$; read _'\nexit\n")
