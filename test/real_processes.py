@@ -1,5 +1,6 @@
 #!/usr/bin/env python3
 """Tests the built program against the real kernel."""
+import itertools
 import os
 import shutil
 import subprocess
@@ -60,6 +61,17 @@ os.chdir('/proc/self/fdinfo')""")
 
     def test_document_that_got_the_number_of_closed_output(self):
         self.check([self.hold("os.close(2); file = open('shop/notes')")], 1, ["Close ./notes"])
+
+    def test_only_a_standard_stream_that_can_be_written_needs_quitting(self):
+        for number, mode in itertools.product((0, 1, 2, 9), ("RDONLY", "PATH", "WRONLY", "RDWR")):
+            with self.subTest(number=number, mode=mode):
+                pid = self.hold(f"""
+sys.stdin, sys.stdout = open(os.dup(0)), open(os.dup(1), 'w')
+file = os.open('shop/notes', os.O_{mode})
+os.dup2(file, {number})
+os.close(file)""")
+                is_output = number in (1, 2) and mode in ("WRONLY", "RDWR")
+                self.check([pid], 1, ["Quit" if is_output else "Close ./notes"])
 
     def test_script_is_not_quit_after_its_shell_is_upgraded(self):
         shutil.copy(shutil.which("sh"), "sh")
