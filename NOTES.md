@@ -28,6 +28,7 @@
   unless the parent is PID 1, a shell or another launcher (see `launchers` in src/applications.stet).
   If its family or its parent's program can't be read, it's an application of its own.
 - A step is for a whole application: helpers that hold the same document share one step to close it.
+- Descriptors 1 and 2 are redirected output only if they're open for writing.
 - Applications are listed in the order given, except that those that must quit come last.
 - A process that's given twice, or by the ID of one of its threads, counts once. All of its threads
   are checked.

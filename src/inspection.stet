@@ -12,6 +12,7 @@ pub data Sighting { kind: Kind, file: FileId, place: Place }
 pub data Inspection { sightings: List<Sighting>, failure: io.Error? }
 
 const link_attempts = 10
+const owner_may_write = 0o200
 
 // One of the links that /proc has for each thread.
 type Link = executable | root_folder | working_folder | descriptor(Int)
@@ -153,14 +154,15 @@ fn Search.check_link(edit self, thread: Pid, link: Link) {
 fn Search.follow_link(edit self, thread: Pid, link: Link) {
   path = link.path_for(thread).any_links()
   file = identify(path) else return check_let_go(@folder, thread, link)
-  is_known = @sighted.has((link.kind(), file)) or @named.has((link, file))
+  kind = link.kind_for(thread)
+  is_known = @sighted.has((kind, file)) or @named.has((link, file))
   if is_known or not @folder.shares_device_with(file) { return }
   target = procfs.target_of(path) catch e {
     if @folder.locate(file, :unknown) is none { fail e }  // It may have been deleted from there.
-    return @examine(link.kind(), file, :unknown)
+    return @examine(kind, file, :unknown)
   }
 
-  @examine(link.kind(), file, name_of(file, target, look_up(target)))
+  @examine(kind, file, name_of(file, target, look_up(target)))
   @named.add((link, file))
 }
 
@@ -183,14 +185,19 @@ fn Link.path_for(self, thread: Pid) -> Path {
   }
 }
 
-fn Link.kind(self) -> Kind {
+fn Link.kind_for(self, thread: Pid) -> Kind {
   match self {
     :executable => :executable
     :root_folder => :root_folder
     :working_folder => :working_folder
-    :descriptor(1 | 2) => :output
+    :descriptor(1 | 2) if is_writable(@path_for(thread)) => :output
     :descriptor(_) => :open_file
   }
+}
+
+// The mode of a descriptor's link says how its file was opened.
+fn is_writable(link: Path) -> Bool {
+  file_details.metadata(link.any_links(), false) is some(own) and (own.mode & owner_may_write) != 0
 }
 
 // A file is mapped in several parts, and is a library if any of them is code.
