@@ -160,6 +160,13 @@ threading.Thread(target=shuffle).start()""")
 
 
 class Deleted(ShopTest):
+    def test_mapped_from_a_folder_whose_name_looks_escaped(self):
+        folder = r"shop\012"
+        os.rename("shop", folder)
+        pid = self.hold(mapping(f"{folder}/notes", DATA))
+        os.remove(f"{folder}/notes")
+        self.check([pid], 1, ["Close ./notes"], folder=folder)
+
     def test_file_and_subfolder(self):
         pid = self.hold("os.chdir('shop/src'); file = open('draft', 'w')")
         shutil.rmtree("shop/src")
