@@ -167,6 +167,17 @@ class Deleted(ShopTest):
         os.remove(f"{folder}/notes")
         self.check([pid], 1, ["Close ./notes"], folder=folder)
 
+    def test_any_spelling_of_the_folder(self):
+        pieces = b"\n", rb"\012", b"\\", b" ", b"\xff", b" (deleted)"
+        pids = [self.hold("file = open('shop/notes')"), self.hold(mapping("shop/notes", DATA))]
+        os.remove("shop/notes")
+        for folder in map(b"".join, itertools.product(pieces, repeat=3)):
+            os.rename("shop", folder)
+            with self.subTest(folder=folder):
+                self.check(pids, 1, ["Close ./notes"] * 2, folder=folder)
+                self.check(pids, 0, [], folder="shop-old")
+            os.rename(folder, "shop")
+
     def test_file_and_subfolder(self):
         pid = self.hold("os.chdir('shop/src'); file = open('draft', 'w')")
         shutil.rmtree("shop/src")
