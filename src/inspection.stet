@@ -205,7 +205,8 @@ fn Search.check_memory(edit self, thread: Pid) {
   mappings = procfs.mappings_of(thread).filter(mapping => mapping.file.inode != 0)
   is_in_container = has_own_root(thread)
   var failures = List<io.Error>()
-  for (mapped, path), parts in mappings.group_by(mapping => (mapping.file, mapping.path)) {
+  files = mappings.group_by(mapping => (mapping.file, mapping.path_given(@folder.path)))
+  for (mapped, path), parts in files {
     lookup = look_up(path)
     file = identify_mapped(mapped, lookup, @folder.device_for(name_of(mapped, path, lookup)))
     if @sighted.has((:executable, file)) { continue }

@@ -20,6 +20,15 @@ const exiting_flag = 0x4  // PF_EXITING
 type Major = Int where 0 <= it < 1 << 12
 type Minor = Int where 0 <= it < 1 << 20
 
+// `maps` writes a line break as \012, and so can't be told from those four characters in a name. If
+// the path may be one in the folder, it's taken to be.
+pub fn Mapping.path_given(self, folder: Str) -> Text {
+  below = @path.strip_prefix("{unescape(folder)}/") else return @path
+  "{folder}/{below}"
+}
+
+fn unescape(path: Str) -> Text { path.replace(`\012`, "\n") }
+
 pub fn threads_of(process: Pid) -> List<Pid> {
   path: Path = "/proc/{process}/task"
   list_numbers(path).map(number => Pid.of(number) else fail io.error(path, :unsupported))
@@ -108,7 +117,7 @@ fn parse_mapping(line: Str) -> Mapping? {
     // An inode has 64 bits, which a file's metadata also keeps in an Int.
     file: FileId { device: try parse_device(device), inode: Int.wrap(try inode.to_u64()) },
     is_executable: permissions.has('x'),
-    path: if line.find('/') is some(start) { line[start..].replace(`\012`, "\n") } else { "" },
+    path: if line.find('/') is some(start) { unescape(line[start..]) } else { "" },
   }
 }
 
