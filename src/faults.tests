@@ -247,6 +247,13 @@ test "a file that's held under a name outside isn't lost by a rename after the s
   expect survey_of(folder).accounts_for(kind)
 }
 
+test "a deleted file that's both open and mapped has one step, beside a subvolume" {
+  Fs.mount("/shop/src")
+  path = machine.delete("/shop/data.db")
+  start_with_readlink(FakeProcess { pid: 10, descriptors: [(3, path)], mappings: [("rw-s", path)] })
+  expect checklist.plan(survey_of(Folder.scan("/shop")).holds).size == 1
+}
+
 test "a file that's both open and mapped has one step, even once it's deleted" {
   path = if each(false, true) { machine.delete("/shop/data.db") } else { "/shop/data.db" }
   start_with_readlink(FakeProcess { pid: 10, descriptors: [(3, path)], mappings: [("rw-s", path)] })
