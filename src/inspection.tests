@@ -154,6 +154,25 @@ test "a deleted library counts for the folder that it was in" {
   expect held_by(10) == [(:library, :deleted_from("a.so"))]
 }
 
+test "a mapped file keeps its identity when it's deleted, whichever subvolume it was in" {
+  io.make_folders("/shop/src/deep/er")
+  for subvolume in ["/shop/src", "/shop/src/deep"] {
+    if each(false, true) { Fs.mount(subvolume) }
+  }
+
+  parent = each("/shop", "/shop/src", "/shop/src/deep/er")
+  path = "{parent}/{each("src.db", "gone/a.db")}"
+  io.make_folders(system.any_path(path.cut_last('/').0))
+  io.save(system.any_path(path), "")
+  start(FakeProcess { pid: 10, mappings: [("rw-s", path)] })
+  file = identify(system.any_path(path)) else panic("the test made this file")
+
+  io.remove(system.any_path(path))
+  io.remove(system.any_path("{parent}/gone"))
+  io.save("/proc/10/maps", io.read_text("/proc/10/maps").replace(path, "{path} (deleted)"))
+  expect inspect_shop(10).sightings.map(sighting => sighting.file) == [file]
+}
+
 test "a mapped file that may be ours, but whose path leads nowhere, is a failure" {
   start(FakeProcess { pid: 10, mappings: [("r-xp", "/shop/plugin.so"), ("r--p", "/shop/data.db")] })
   io.rename("/shop/plugin.so", "/shop/old.so")  // As if this came just after `maps` was read.
