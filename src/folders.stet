@@ -22,6 +22,7 @@ pub type Folder {
   pub readonly unreadable: List<Unreadable> = [],
   contents: Map<FileId, Text> = Map(),
   devices: Set<Int> = Set(),
+  subfolder_devices: Map<Text, Int> = Map(),
 }
 
 pub fn id_of(metadata: unix.Metadata) -> FileId {
@@ -51,7 +52,9 @@ fn Folder.visit(edit self, entry: file_trees.WalkEntry) {
         return
       }
 
-      if found is some(metadata) { @add(id_of(metadata), path) }
+      metadata = found else return
+      if metadata.kind is :folder { @subfolder_devices[path] = metadata.device }
+      @add(id_of(metadata), path)
     }
     :failed(reason) => @unreadable.push(Unreadable { path, reason })
     :leaving(..) => {}
@@ -72,13 +75,16 @@ pub fn Folder.encloses(self, name: Name) -> Bool {
     and path_below(@path, path) is not none
 }
 
-// Returns none unless the name is in the folder, and all of the folder is on one device.
+// Returns the device of the nearest scanned folder above the name, or none if the name is outside.
 pub fn Folder.device_for(self, name: Name) -> Int? {
-  if name is :current(path) | :deleted(path) and path_below(@path, path) is not none {
-    if @devices.size == 1 { return @id.device }
+  :current(path) | :deleted(path) = name else return none
+  var below = try path_below(@path, path)
+  while below.find_last('/') is some(slash) {
+    below.truncate(slash)
+    if @subfolder_devices.get(below) is some(device) { return device }
   }
 
-  none
+  @id.device
 }
 
 // Returns the absolute path at which the scan saw the file.

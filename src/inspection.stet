@@ -295,7 +295,7 @@ fn look_up(path: Str) -> Lookup {
 
 // On Btrfs and overlayfs, a mapping's device isn't the one in its file's metadata. Only root may
 // follow the links in map_files, so the path is believed if it leads to the same inode.
-// Failing that, a file that counts by its name gets the folder's device, as its descriptors have.
+// Failing that, a file that counts by its name gets its folder's device, as its descriptors have.
 fn identify_mapped(mapped: FileId, lookup: Lookup, device: Int?) -> FileId {
   if lookup is :found(file) and file.inode == mapped.inode { return file }
   FileId { ..mapped, device: device else mapped.device }
