@@ -101,3 +101,14 @@ test "a process's name can't pass for a step or a reason" {
   expect read_steps(render(survey)).map(step => (step.instruction, step.reasons.size))
     == [("Leave the folder", 1), ("Close ./2", 1)]
 }
+
+// Returns the heading of an application that has this name.
+fn heading_for(name: Str) -> Text {
+  var survey = survey_of([Sample { application: 1, is_in_helper: false, kind: :output, file: 1 }])
+  survey.names[1] = name
+  read_steps(render(survey))[0].heading
+}
+
+test "no-break spaces can't indent a process's name like a step" {
+  expect heading_for("\u{a0}\u{a0}[ ] Quit") == "\"\u{a0}\u{a0}[ ] Quit\" (pid 1)"
+}
