@@ -112,3 +112,9 @@ fn heading_for(name: Str) -> Text {
 test "no-break spaces can't indent a process's name like a step" {
   expect heading_for("\u{a0}\u{a0}[ ] Quit") == "\"\u{a0}\u{a0}[ ] Quit\" (pid 1)"
 }
+
+test "whatever a process is named, its heading begins with a visible mark that's no checkbox" (
+  name: Text,
+) {
+  expect heading_for(name).bytes[0] is '!'..='Z' | '\\'..='~'
+}
