@@ -49,5 +49,5 @@
 - A file that was moved out of the folder no longer counts. If a file that's held under a name
   outside leaves its place in the folder during the run, its holder counts as not inspected.
 - Paths in the report start at the folder, which is `./`. A name with control characters or invalid
-  UTF-8 is shown with escapes such as `\n` and `\xff`. A process's name that begins with a space or
-  `[` is put in quotes, so that it can't pass for a step.
+  UTF-8 is shown with escapes such as `\n` and `\xff`. A process's name is put in quotes if it's
+  empty, or begins with a space, `[` or a character outside ASCII, so that it can't pass for a step.

@@ -257,8 +257,9 @@ fn label(survey: Survey, pid: Pid) -> Text {
   name = printable(survey.names.get(pid) else panic("a survey names each of its processes"))
 
   // A label can begin a line, where it mustn't pass for an indent or a checkbox.
-  needs_quotes = name.starts_with(" ") or name.starts_with("[")
-  if needs_quotes { "\"{name}\" (pid {pid})" } else { "{name} (pid {pid})" }
+  // Outside ASCII, many characters look like a space.
+  is_plain = name.bytes.first() is some(first) and first is '!'..='~' and first != '['
+  if is_plain { "{name} (pid {pid})" } else { "\"{name}\" (pid {pid})" }
 }
 
 // Anyone can name a file or a process, and mustn't be able to forge a line of the report by that.
