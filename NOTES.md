@@ -3,14 +3,26 @@
 ## Open questions
 - **Does a hard link outside the folder count?** Files are recognized by identity, yet a sibling
   folder never counts, and one file can have a name in each. For now it counts, since it's the very
-  file that's inside, and the report gives its other name.
+  file that's inside, and the report gives its other name. So after `cp -al shop shop-old`, a
+  program that runs from shop-old is told to quit. A file that's open under two names gets one step,
+  which gives only the first.
+- **Should a listening socket or a file watch count?** For now, no, since the spec doesn't list
+  them. So the folder is free while a server listens on `shop/app.sock`, which retiring it would cut
+  off. Nor does a descriptor count while it's in transit on a socket.
+- **May threads be assumed to share their descriptors?** For now, no, since a thread can have its
+  own, and /proc doesn't say if it does. So the time grows with threads times descriptors: some 3 s
+  for 200 by 1,000, and 100 s for 1,000 by 4,000. Checking one thread for all that list the same
+  numbers would be far quicker, but could miss a hold.
+- **Does a file count if it was deleted from an earlier folder of the same name,** as after
+  `rm -rf shop; git clone`? For now, yes, since a deleted file is known only by its path. That goes
+  for the earlier folder itself too.
 - **Are "her given processes" only the PIDs that she lists?** For now, yes. Their children aren't
   checked unless they're listed too. Their ancestors are only read to name the application.
 - **Is a PID that doesn't exist one that "couldn't be inspected"?** For now, yes, since it may be a
   typing mistake for the real holder.
-- **Does a deleted file count if its holder knew it by a path outside the folder,** as through a bind
-  mount or in a container? For now, no, since nothing is left to tie it to the folder. On Btrfs and
-  overlayfs, nor does a file that's only mapped through a deleted hard link outside, since that
+- **Does a deleted file count if its holder knew it by a path outside the folder,** as through a
+  bind mount or in a container? For now, no, since nothing is left to tie it to the folder. On Btrfs
+  and overlayfs, nor does a file that's only mapped through a deleted hard link outside, since that
   looks just like shared memory with the same inode number.
 
 ## Rules that must always hold
@@ -25,9 +37,11 @@
 
 ## Other rules
 - A process belongs to its parent's application if they share a process group and control groups,
-  unless the parent is PID 1, a shell or another launcher (see `launchers` in src/applications.stet).
-  If its family or its parent's program can't be read, it's an application of its own.
+  unless the parent is PID 1, a shell or another launcher (see `launchers` in
+  src/applications.stet). If its family or its parent's program can't be read, it's an application
+  of its own.
 - A step is for a whole application: helpers that hold the same document share one step to close it.
+  A deleted file and its replacement are two files, so each has a step, though they read the same.
 - Descriptors 1 and 2 are redirected output only if they're open for writing.
 - Applications are listed in the order given, except that those that must quit come last.
 - A process that's given twice, or by the ID of one of its threads, counts once. All of its threads

@@ -37,11 +37,12 @@ the folder and is still held counts too.
 | 0 | The folder is free of the given processes |
 | 1 | It's in use. The report also lists anything that couldn't be inspected |
 | 2 | The command line is wrong, the folder can't be opened, or the report couldn't be written |
-| 3 | No hold was found, but a process or a part of the folder couldn't be inspected |
+| 3 | No hold was found, but a process or a part of the folder couldn't be inspected, or changed meanwhile |
 
 The report is a snapshot, so run it again after you take the steps. It doesn't see file watches,
-listening sockets, or a document that an editor has read and closed. It runs `readlink` to name
-deleted files.
+listening sockets, or a document that an editor has read and closed. It can miss a deleted file if
+a folder above the given one is renamed and back during the run. It runs `readlink` to name deleted
+files.
 
 ## What's proved
 **The checklist**
@@ -60,23 +61,28 @@ deleted files.
   Each has its exit code, unless the report couldn't be written.
 - The holds are just those that the inspections found, each under the owner that was worked out for
   its process. That's the process itself, or else one in the same process group and control groups
-  that isn't PID 1 or a listed launcher. Choosing the right one of those is only tested.
+  that isn't PID 1 or a listed launcher. Choosing the right one of those is only tested, and so is
+  telling which program it runs.
 
 **Finding holds**
 - An inspection that reports no failure has checked each thread that /proc listed, or seen that it's
   no longer running. Checking a thread follows its executable, its folders and each descriptor that
   was listed. What's made of each link, and of the mappings, is only tested.
-- Given a held file's identity and path, one that the scan saw counts under any name. Any other
-  counts just if its path goes through the folder itself, which a path in `shop-old` never does for
-  `shop`. Finding that identity and path is only tested.
+- A held file is matched to the folder if the scan saw it, under any name. Any other is matched only
+  if its path goes through the folder itself, which a path in `shop-old` never does for `shop`.
+- Examining a file whose path goes through the folder gives a hold or a failure.
+- Finding a file's identity and path is only tested. So are setting a container's files aside, and
+  what becomes of a match whose path is outside the folder.
 
 ## What's only tested
 Scanning the folder, reading /proc and noticing when either fails, and the parts named above.
 - On a simulated /proc, each file call is made to fail in turn: once, ten times running, and for
-  good. That's done for each kind of hold, on present and deleted files, in a first or second thread.
+  good. That's done for each kind of hold, on present and deleted files, in a first or second
+  thread.
 - Generated reports are read back as a user would read them, and their steps tried on the holds.
-- Scripts run the built program on real processes. Btrfs, overlayfs, containers, root folders and a
-  rename during a run are only simulated.
+- Each kind of hold is also tried on a file that's renamed or moved out during the run.
+- Scripts run the built program on real processes, also while their files are being renamed. Btrfs,
+  overlayfs, FUSE, containers, root folders and other changes during a run are only simulated.
 
 ## What's checked
 The compiler checks that the program only reads files, and that just one function starts or signals
