@@ -219,6 +219,22 @@ thread.join()""")
         os.rename("shop", "store")
         self.check([pid], 1, ["Close ./notes"], folder="store")
 
+    def test_threads_with_their_own_names_under_one_number(self):
+        os.link("shop/notes", "alias")
+        pid = self.hold("""
+number = os.open('alias', os.O_RDONLY)
+def work():
+    assert libc.unshare(0x400) == 0  # CLONE_FILES
+    os.close(number)
+    assert os.open('shop/notes', os.O_RDONLY) == number
+    ready()
+thread = threading.Thread(target=work)
+thread.start()
+thread.join()""")
+        for name in "shop/notes", "alias":
+            os.remove(name)
+            self.check([pid], 1, ["Close ./notes"])
+
     def test_without_readlink(self):
         pid = self.hold("file = open('shop/notes')")
         os.remove("shop/notes")
