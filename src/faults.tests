@@ -160,6 +160,25 @@ test "whichever call fails, a file that's held under a name outside isn't overlo
   for_each_failure(() => { expect survey_of(folder).accounts_for(kind) })
 }
 
+test "whatever the first thread has under a descriptor's number, the second's hold is found" {
+  first = each("/shop/alias", "/shop-old/alias", "/shop-old/log")
+  if first.ends_with("alias") {
+    file_details.make_hard_link("/shop/log", system.any_path(first))
+  }
+
+  paths = [first, "/shop/log"]
+  for at, path in paths {
+    start_with_readlink(FakeProcess {
+      pid: 10 + at,
+      thread_of: 10,
+      thread_count: 2,
+      descriptors: [(3, if each(false, true) { machine.delete(path) } else { path })],
+    })
+  }
+
+  expect survey_of(Folder.scan("/shop")).verdict() == :in_use
+}
+
 test "renaming the folder after its scan doesn't free it, even if another takes its name" {
   kind = each(Kind.all)
   is_deleted = each(false, true)
