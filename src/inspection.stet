@@ -21,9 +21,10 @@ type Search {
   folder: read Folder,
   sightings: List<Sighting> = [],
   sighted: Set<(Kind, FileId)> = Set(),
-  // Threads usually share their links, so each is named once. It's not once for each file, since
-  // two descriptors can have different names for one file, of which only one was in the folder.
-  named: Set<(Link, FileId)> = Set(),
+  // Threads usually share their links, so each target is examined once.
+  examined: Set<(Kind, FileId, Text)> = Set(),
+  // The targets that take a run of readlink, which is too slow to repeat for each thread.
+  unresolved: Map<(Link, FileId), Text> = Map(),
   has_checked_memory: Bool = false,
   has_ruled_out_deleted_file: Bool = false,
 }
@@ -102,6 +103,7 @@ fn Search.check_thread(edit self, thread: Pid) {
   claim if succeeds { were_links_followed(thread) }
   claim if succeeds and not old @has_checked_memory { Search.check_memory(_, thread) returned _ }
 
+  @recheck_unresolved(thread)
   var failures = List<io.Error>()
   @check_link(thread, :executable) catch e { failures.push(e) }
   @check_link(thread, :root_folder) catch e { failures.push(e) }
@@ -120,6 +122,13 @@ fn Search.check_thread(edit self, thread: Pid) {
   }
 
   if failures.first() is some(failure) { fail failure }
+}
+
+// A thread with its own descriptors can have the same file under the same number by another name.
+fn Search.recheck_unresolved(edit self, thread: Pid) {
+  if @unresolved.is_empty() { return }
+  links = @unresolved.keys().map(((link, _)) => link.path_for(thread).any_links())
+  if not procfs.have_targets(links, @unresolved.values()) { @unresolved.clear() }
 }
 
 spec fn were_links_followed(thread: Pid) -> Bool {
@@ -155,15 +164,19 @@ fn Search.follow_link(edit self, thread: Pid, link: Link) {
   path = link.path_for(thread).any_links()
   file = identify(path) else return check_let_go(@folder, thread, link)
   kind = link.kind_for(thread)
-  is_known = @sighted.has((kind, file)) or @named.has((link, file))
-  if is_known or not @folder.shares_device_with(file) { return }
-  target = procfs.target_of(path) catch e {
+  if not @folder.shares_device_with(file) { return }
+  target = (@unresolved.get((link, file)) else procfs.target_of(path)) catch e {
     if @folder.locate(file, :unknown) is none { fail e }  // It may have been deleted from there.
     return @examine(kind, file, :unknown)
   }
 
-  @examine(kind, file, name_of(file, target, look_up(target)))
-  @named.add((link, file))
+  lookup = look_up(target)
+  if not @examined.has((kind, file, target)) {
+    @examine(kind, file, name_of(file, target, lookup))
+    @examined.add((kind, file, target))
+  }
+
+  if lookup != :found(file) { @unresolved[(link, file)] = target }
 }
 
 // A link that leads nowhere has usually been closed. But some file systems, such as FUSE and 9p,

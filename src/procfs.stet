@@ -67,15 +67,20 @@ pub fn executable_link(thread: Pid) -> Path {
 // can't read one, so for a path that doesn't resolve, as a deleted file's doesn't, readlink is run.
 pub fn target_of(link: Path) -> Text {
   io.real_path(link) catch _ {
-    run_readlink(link) else fail io.Error {
+    run_readlink([link]) else fail io.Error {
       path: "{link.display()} (readlink couldn't name its file)",
       reason: :other,
     }
   }
 }
 
-fn run_readlink(link: Path) -> Text? {
-  run = exec.run("readlink -n -- {exec.any_argument(link)}") catch _ { return none }
+// Checks many links by one run of readlink, which then prints a line for each. In doubt it's false.
+pub fn have_targets(links: [Path], targets: [Text]) -> Bool {
+  run_readlink(links) is some(output) and output.trim_suffix("\n") == targets.join("\n")
+}
+
+fn run_readlink(links: [Path]) -> Text? {
+  run = exec.run("readlink -n -- {exec.any_argument(links)}") catch _ { return none }
   system.decode_file_name(try run.output_if_ok())
 }
 

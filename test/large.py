@@ -1,6 +1,7 @@
 #!/usr/bin/env python3
 """Runs the built program on a large folder, with many processes, threads and open files."""
 import os
+import shutil
 import unittest
 from pathlib import Path
 
@@ -18,6 +19,18 @@ class Large(ShopTest):
 kept = [open(f'shop/0/{file}') for file in range(500)]
 for _ in range(100): threading.Thread(target=threading.Event().wait).start()"""))
         self.check(pids, 1, ["Leave the folder"] * 100 + [f"Close ./0/{n}" for n in range(500)])
+
+    def test_many_threads_that_share_deleted_files(self):
+        pid = self.hold("""
+kept = [open(f'shop/{file}', 'w') for file in range(50)]
+for file in kept: os.remove(file.name)
+for _ in range(100): threading.Thread(target=threading.Event().wait).start()""")
+        # This readlink logs its runs, which mustn't grow with threads times files.
+        script = f'#!/bin/sh\necho "$3" >>runs\nexec {shutil.which("readlink")} "$@"\n'
+        Path("readlink").write_text(script)
+        os.chmod("readlink", 0o755)
+        self.check([pid], 1, [f"Close ./{n}" for n in range(50)], env={"PATH": os.getcwd()})
+        self.assertEqual(Path("runs").read_text().count("/fd/"), 50 + 100)
 
 
 unittest.main()
