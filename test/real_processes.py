@@ -159,6 +159,68 @@ threading.Thread(target=shuffle).start()""")
             self.check([self.hold(code)], 1, [r"Close ./a\n\xff (deleted)"])
 
 
+class HardLinks(ShopTest):
+    """Here shop-old is a copy of shop by `cp -al`."""
+
+    def setUp(self):
+        super().setUp()
+        for folder in "shop/bin", "shop/lib":
+            os.mkdir(folder)
+        shutil.copy(shutil.which("cat"), "shop/bin/server")
+        Path("shop/lib/libz.so").write_text("code\n")
+        os.rename("shop/notes", "shop/notes.md")
+        shutil.rmtree("shop-old")
+        subprocess.run(["cp", "-al", "shop", "shop-old"], check=True)
+
+    def hold_open(self, *paths):
+        return self.hold(f"kept = [open(path) for path in {paths!r}]")
+
+    def reasons(self, report):
+        lines = report.splitlines()
+        return [line.removeprefix("      - ") for line in lines if line.startswith("      - ")]
+
+    def test_siblings_program_library_and_document(self):
+        pids = [self.spawn("shop-old/bin/server").pid,
+                self.hold("file = open('shop-old/notes.md')" + mapping("shop-old/lib/libz.so", CODE))]
+        self.check(pids, 0, [])
+        self.check(pids, 1, ["Quit", "Quit"], folder="shop-old")
+
+    def test_siblings_program_that_reads_ours(self):
+        with open("shop/bin/server") as ours:
+            pid = self.spawn("shop-old/bin/server", pass_fds=[ours.fileno()]).pid
+        report = self.check([pid], 1, ["Close ./bin/server"])
+        self.assertEqual(self.reasons(report), ["it has ./bin/server open"])
+
+    def test_open_by_both_names(self):
+        for paths in itertools.permutations(["shop-old/notes.md", "shop/notes.md"]):
+            self.assertNotIn("shop-old", self.check([self.hold_open(*paths)], 1, ["Close ./notes.md"]))
+
+    def test_name_moved_in_and_out(self):
+        pid = self.hold_open("shop-old/notes.md")
+        os.rename("shop-old/notes.md", "shop/kept.md")
+        self.check([pid], 1, ["Close ./kept.md"])
+        os.rename("shop/kept.md", "shop-old/notes.md")
+        self.check([pid], 0, [])
+
+    def test_name_outside_is_deleted(self):
+        pid = self.hold_open("shop-old/notes.md")
+        os.remove("shop-old/notes.md")
+        self.check([pid], 1, ["Close ./notes.md"])
+
+    def test_name_inside_is_deleted(self):
+        pid = self.hold_open("shop/notes.md")
+        os.remove("shop/notes.md")
+        report = self.check([pid], 1, ["Close ./notes.md"])
+        self.assertEqual(self.reasons(report), ["it has ./notes.md open (since deleted)"])
+
+    def test_symbolic_link_to_a_folder_that_is_then_renamed(self):
+        os.symlink("shop", "current")
+        pid = self.hold_open("current/notes.md")
+        os.rename("shop", "retired")
+        self.check([pid], 1, ["Close ./notes.md"], folder="retired")
+        self.check([pid], 0, [], folder="shop-old")
+
+
 class Deleted(ShopTest):
     def test_mapped_from_a_folder_whose_name_looks_escaped(self):
         folder = r"shop\012"
