@@ -138,7 +138,7 @@ test "a held file that's said to be missing casts doubt just on the folder that 
   kept = machine.delete("{top}/{file_for(kind)}")
   start_holding(kind, kept, each(Holder.all))
   if kind is :executable {  // A running program is mapped too.
-    for thread in io.list_names("/proc") {
+    for thread in io.list_names("/proc/10/task") {
       io.save("/proc/{thread}/maps", "0-1 r-xp 0 fff:ff 8 {machine.kernel_name(kept)}\n")
     }
   }
@@ -220,7 +220,7 @@ test "adding a file to the folder after its scan doesn't pass for a rename" {
 
 // Each name that /proc gives is out of date by the time that it's looked up.
 fn survey_during_rename(folder: Folder, from: Str, to: Str) -> Survey {
-  for thread in io.list_names("/proc") {
+  for thread in io.list_names("/proc/10/task") {
     io.save("/proc/{thread}/maps", io.read_text("/proc/{thread}/maps").replace(to, from))
   }
 
@@ -279,4 +279,84 @@ test "a file that's both open and mapped has one step, even once it's deleted" {
   folder = Folder.scan("/shop")
   expect survey_of(folder).kinds() == [:mapped_data, :open_file]
   for_each_failure(() => { expect checklist.plan(survey_of(folder).holds).size <= 1 })
+}
+
+// How a process came to a file that has the names /shop/src/a, /shop/src/z and /shop-old/src/a.
+table Route            | counts: Bool {
+  own_name             | true
+  deleted_own_name     | true
+  link_moved_in        | true
+  mounted_folder       | true
+  mounted_file         | true
+  mounted_in_container | true  // It has /shop mounted at /shop-old.
+  container_file       | true  // It has /shop/src/a mounted at /shop-old/src/a.
+  link_in_sibling      | false
+  own_name_moved_out   | false
+  mounted_sibling      | false
+}
+
+// A fake disk has no bind mounts, so a mounted folder is played by a symbolic link, and a mounted
+// file by a hard link that `mountinfo` lists.
+fn Route.start_holder(self, kind: Kind, holder: Holder) {
+  io.save("/shop/src/z", "")
+  file_details.make_hard_link("/shop/src/z", "/shop/src/a")
+  file_details.make_hard_link("/shop/src/z", "/shop-old/src/a")
+  file_details.make_symlink(system.any_path(@mounted_at_mnt()), "/mnt")
+  path = match self {
+    :own_name => "/shop/src/a"
+    :deleted_own_name => machine.delete("/shop/src/a")
+    :link_moved_in => moved("/shop-old/src/a", "/shop/kept")
+    :own_name_moved_out => moved("/shop/src/a", "/shop-old/kept")
+    :mounted_folder | :mounted_sibling => "/mnt/src/a"
+    else => "/shop-old/src/a"
+  }
+
+  start_holding(kind, path, holder)
+  if self is :mounted_file {
+    io.append_lines("/proc/self/mountinfo", machine.mount_line(path))
+  }
+
+  io.make_folders("/container")
+  file_details.make_symlink("/shop", "/container/shop-old")
+  for thread in io.list_names("/proc/10/task") {
+    if self is :container_file {
+      io.append_lines("/proc/{thread}/mountinfo", machine.mount_line(path))
+    } else if self is :mounted_in_container {
+      io.remove("/proc/{thread}/root")
+      file_details.make_symlink("/container", "/proc/{thread}/root")
+    }
+  }
+}
+
+fn Route.mounted_at_mnt(self) -> Str {
+  if self is :mounted_sibling { "/shop-old" } else { "/shop" }
+}
+
+fn moved(from: Str, to: Str) -> Text {
+  io.rename(system.any_path(from), system.any_path(to))
+  to
+}
+
+// The kernel's path for a file goes through the mount that its holder used.
+fn Route.survey(self, folder: Folder) -> Survey {
+  if self is not :mounted_folder | :mounted_sibling { return survey_of(folder) }
+  with Disk = JustRenamed { from: "/mnt", to: @mounted_at_mnt() } { survey_of(folder) }
+}
+
+test "a file with several names is held by any way into the folder, but not by a link outside" {
+  kind: Kind = each(:open_file, :output, :executable, :mapped_data, :library)
+  route = each(Route.all)
+  route.start_holder(kind, each(Holder.all))
+  survey = route.survey(Folder.scan("/shop"))
+  expect survey.is_complete()
+  expect survey.kinds() == if route.counts { [kind] } else { [] }
+}
+
+test "whichever call fails, a way into the folder isn't taken for a link outside" {
+  set_time_limit(120s)
+  kind: Kind = each(:open_file, :library)  // The other kinds are read in one of these two ways.
+  route = each(Route.all.filter(route => route.counts))
+  route.start_holder(kind, :only_thread)
+  folder = Folder.scan("/shop")
+  for_each_failure(() => { expect route.survey(folder).accounts_for(kind) })
 }

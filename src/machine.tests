@@ -10,8 +10,11 @@ pub fn disk() -> FakeDisk {
     fake.write_file("/shop-old/{name}", [])
   }
 
+  fake.write_file("/proc/self/mountinfo", mount_line("/"))
   fake
 }
+
+pub fn mount_line(point: Str) -> Text { "2 1 8:0 / {point} rw - ext4 /dev/sda rw\n" }
 
 pub data FakeProcess {
   pid: Int,
@@ -43,6 +46,7 @@ pub fn start(fake: FakeProcess) {
   io.save("/proc/{pid}/stat", "{pid} ({fake.name}) {fake.state} {family} {details}\n")
   io.save("/proc/{pid}/status", "Name:\tfake\nTgid:\t{process}\n")
   io.save("/proc/{pid}/cgroup", "0::{fake.control_group}\n")
+  io.save("/proc/{pid}/mountinfo", mount_line("/"))
   if fake.state == "Z" { return io.save("/proc/{pid}/maps", "") }  // It has let go of everything.
 
   lines = fake.mappings.map(((permissions, path)) => mapping_line(permissions, path))
