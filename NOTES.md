@@ -1,11 +1,6 @@
 # Notes
 
 ## Open questions
-- **Does a hard link outside the folder count?** Files are recognized by identity, yet a sibling
-  folder never counts, and one file can have a name in each. For now it counts, since it's the very
-  file that's inside, and the report gives its other name. So after `cp -al shop shop-old`, a
-  program that runs from shop-old is told to quit. A file that's open under two names gets one step,
-  which gives only the first.
 - **Should a listening socket or a file watch count?** For now, no, since the spec doesn't list
   them. So the folder is free while a server listens on `shop/app.sock`, which retiring it would cut
   off. Nor does a descriptor count while it's in transit on a socket.
@@ -31,7 +26,8 @@
 3. I'm never told to quit an application if leaving the folder or closing documents would do.
 4. The folder is never declared free if something holds it, or if any process, or any part of the
    folder, couldn't be inspected.
-5. A sibling folder with a similar name never counts.
+5. A sibling folder with a similar name never counts. A hold by a name that's now in a sibling folder
+   doesn't count, even if that name is a hard link of one of my files.
 6. Renaming a file or the folder doesn't hide a hold.
 7. The program only looks. It changes no file and signals none of my processes.
 
@@ -40,6 +36,9 @@
   unless the parent is PID 1, a shell or another launcher (see `launchers` in
   src/applications.stet). If its family or its parent's program can't be read, it's an application
   of its own.
+- Each hold is judged on its own, by where its name is now. A hard link outside is ruled out only if
+  its path leads to the file, its parent isn't one of the folder's folders, either from here or from
+  the holder's root, and neither name is a mount point. If any of that can't be checked, it counts.
 - A step is for a whole application: helpers that hold the same document share one step to close it.
   A deleted file and its replacement are two files, so each has a step, though they read the same.
 - Descriptors 1 and 2 are redirected output only if they're open for writing.
@@ -59,9 +58,11 @@
 - If the folder is renamed during a run, the processes that are checked from then on count as not
   fully inspected. So do all of them if the folder's absolute path can't be looked up.
 - If the folder changes in any other way during a run, as by a new file at its top, a process that
-  holds a deleted file from elsewhere counts as not inspected. A rename and back looks the same.
-- A file that was moved out of the folder no longer counts. If a file that's held under a name
-  outside leaves its place in the folder during the run, its holder counts as not inspected.
+  holds a deleted file from elsewhere, or one of the folder's by a hard link outside, counts as not
+  inspected. A rename and back looks the same.
+- A file that was moved out of the folder no longer counts. If a held file leaves its place in the
+  folder during the run, and its holder's path is outside but isn't a separate hard link, the holder
+  counts as not inspected.
 - Paths in the report start at the folder, which is `./`. A name with control characters or invalid
   UTF-8 is shown with escapes such as `\n` and `\xff`. A process's name is put in quotes if it's
   empty, or begins with a space, `[` or a character outside ASCII, so that it can't pass for a step.

@@ -32,6 +32,13 @@ That prints something like:
 Files are recognized by device and inode, so renaming hides nothing. A file that was deleted from
 the folder and is still held counts too.
 
+A hold doesn't count if it's by a separate hard link that lies outside the folder and still exists,
+as in a copy made by `cp -al`. A hold through a symbolic link or a bind mount does count. So does one
+by a deleted name, if that was in the folder or the file still has a name there. If there's no
+telling whether a name outside is a separate link, the hold counts. That happens if its path can't be
+checked from here, as in a container or a folder that you may not search, if it's being renamed, or
+if the file is itself mounted.
+
 | Exit code | Meaning |
 |-|-|
 | 0 | The folder is free of the given processes |
@@ -68,8 +75,11 @@ files.
 - An inspection that reports no failure has checked each thread that /proc listed, or seen that it's
   no longer running. Checking a thread follows its executable, its folders and each descriptor that
   was listed. What's made of each link, and of the mappings, is only tested.
-- A held file is matched to the folder if the scan saw it, under any name. Any other is matched only
-  if its path goes through the folder itself, which a path in `shop-old` never does for `shop`.
+- A held file is matched to the folder if the scan saw it, under any name but one that was judged to
+  be a separate link. Any other is matched only if its path goes through the folder itself, which a
+  path in `shop-old` never does for `shop`.
+- A name is never judged to be a separate link if it goes through the folder, or is known to be
+  deleted. Telling a separate link from a bind mount is only tested.
 - Examining a file whose path goes through the folder gives a hold or a failure.
 - Finding a file's identity and path is only tested. So are setting a container's files aside, and
   what becomes of a match whose path is outside the folder.
@@ -80,9 +90,11 @@ Scanning the folder, reading /proc and noticing when either fails, and the parts
   good. That's done for each kind of hold, on present and deleted files, in a first or second
   thread.
 - Generated reports are read back as a user would read them, and their steps tried on the holds.
-- Each kind of hold is also tried on a file that's renamed or moved out during the run.
+- Each kind of hold is also tried on a file that's renamed or moved out during the run, and by each
+  route to a file with several names.
 - Scripts run the built program on real processes, also while their files are being renamed. Btrfs,
-  overlayfs, FUSE, containers, root folders and other changes during a run are only simulated.
+  overlayfs, FUSE, bind mounts, containers, root folders and other changes during a run are only
+  simulated.
 
 ## What's checked
 The compiler checks that the program only reads files, and that just one function starts or signals

@@ -60,6 +60,12 @@ fn start_with_readlink(thread: FakeProcess) {
   }
 }
 
+// A fake disk has no bind mounts, so a file's is played by a hard link that `mountinfo` lists.
+fn mount_file(source: Path, point: Str) {
+  file_details.make_hard_link(source, system.any_path(point))
+  io.append_lines("/proc/self/mountinfo", machine.mount_line(point))
+}
+
 // Runs `check` with the failure at each call in turn, and last with no failure. A look at a link
 // is retried, so the failure is also made to outlast the retries, and never to end.
 fn for_each_failure<E>(check: fn() fails E) {
@@ -151,9 +157,9 @@ test "a held file that's said to be missing casts doubt just on the folder that 
   }
 }
 
-test "whichever call fails, a file that's held under a name outside isn't overlooked" {
+test "whichever call fails, a file that's held through a mount outside isn't overlooked" {
   kind: Kind = each(:open_file, :output, :executable, :mapped_data, :library)
-  file_details.make_hard_link("/shop/data.db", "/alias")
+  mount_file("/shop/data.db", "/alias")
   start_holding(kind, "/alias", :only_thread)
   folder = Folder.scan("/shop")
   expect survey_of(folder).kinds() == [kind]
@@ -210,6 +216,16 @@ test "renaming the folder and back after its scan doesn't free it" {
   expect survey_of(folder).verdict() == :unknown
 }
 
+test "a name that was the folder's for a moment isn't taken for a link outside" {
+  file_details.make_hard_link("/shop/log", "/shop-old/alias")
+  folder = Folder.scan("/shop")
+  Fs.time += 1_000_000
+  io.rename("/shop", "/store")  // It could have been called /shop-old while the name was read.
+  io.rename("/store", "/shop")
+  start_holding(each(:open_file, :library), "/shop-old/alias", :only_thread)
+  expect survey_of(folder).verdict() == :unknown
+}
+
 test "adding a file to the folder after its scan doesn't pass for a rename" {
   start(FakeProcess { pid: 10 })
   folder = Folder.scan("/shop")
@@ -257,9 +273,9 @@ test "a file that leaves the folder after the scan isn't reported as being in it
   expect survey_of(folder).holds == []
 }
 
-test "a file that's held under a name outside isn't lost by a rename after the scan" {
+test "a file that's held through a mount outside isn't lost by a rename after the scan" {
   kind: Kind = each(:open_file, :output, :executable, :mapped_data, :library)
-  file_details.make_hard_link("/shop/data.db", "/alias")
+  mount_file("/shop/data.db", "/alias")
   folder = Folder.scan("/shop")
   io.rename("/shop/data.db", "/shop/src/data.db")
   start_holding(kind, "/alias", each(Holder.all))
@@ -288,6 +304,7 @@ table Route            | counts: Bool {
   link_moved_in        | true
   mounted_folder       | true
   mounted_file         | true
+  source_of_mount      | true  // It has /shop-old/src/a, which is mounted at /shop/src/z.
   mounted_in_container | true  // It has /shop mounted at /shop-old.
   container_file       | true  // It has /shop/src/a mounted at /shop-old/src/a.
   link_in_sibling      | false
@@ -314,6 +331,10 @@ fn Route.start_holder(self, kind: Kind, holder: Holder) {
   start_holding(kind, path, holder)
   if self is :mounted_file {
     io.append_lines("/proc/self/mountinfo", machine.mount_line(path))
+  }
+
+  if self is :source_of_mount {
+    io.append_lines("/proc/self/mountinfo", machine.mount_line("/shop/src/z"))
   }
 
   io.make_folders("/container")

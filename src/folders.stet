@@ -11,6 +11,7 @@ pub type Name =
   | current(Text)
   | deleted(Text)
   | unconfirmed(Text)  // It leads to another file or to none, as it does just after a rename.
+  | separate_link      // It's a hard link that lies outside the folder, and still exists.
   | unknown
 
 pub data Unreadable { path: Text, reason: system.FsError }
@@ -90,6 +91,9 @@ pub fn Folder.device_for(self, name: Name) -> Int? {
 // Returns the absolute path at which the scan saw the file.
 pub fn Folder.scanned_path(self, file: FileId) -> Text? { "{@path}/{try @contents.get(file)}" }
 
+// Whether the scan saw the file, under any name.
+pub fn Folder.has(self, file: FileId) -> Bool { @contents.has(file) }
+
 pub fn Folder.has_inode(self, inode: Int) -> Bool {
   @devices.any(device => @contents.has(FileId { device, inode }))
 }
@@ -97,14 +101,15 @@ pub fn Folder.has_inode(self, inode: Int) -> Bool {
 // Identity finds a file under any name. The name finds what the scan couldn't see: a file that was
 // deleted, or that arrived afterward.
 pub fn Folder.locate(self, file: FileId, name: Name) -> Place? {
-  // A file that the scan saw counts, whatever it's called now. Any other counts just if its path
-  // goes through the folder.
-  claim (result is not none)
-    == (@contents.has(file) or match name {
-      :current(path) | :deleted(path) => is_within(@path.bytes, path.bytes)
-      :unconfirmed(_) | :unknown => false
-    })
+  // A separate link outside never counts. By any other name, a file counts just if the scan saw it,
+  // or its path goes through the folder.
+  claim (result is not none) == match name {
+    :separate_link => false
+    :current(path) | :deleted(path) => @contents.has(file) or is_within(@path.bytes, path.bytes)
+    :unconfirmed(_) | :unknown => @contents.has(file)
+  }
 
+  if name is :separate_link { return none }
   if name is :current(path) and path_below(@path, path) is some(below) { return :at(below) }
   if @contents.get(file) is some(scanned) {
     return if name is :current(other) { :also_named(scanned, other) } else { :at(scanned) }

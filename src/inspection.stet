@@ -25,8 +25,9 @@ type Search {
   examined: Set<(Kind, FileId, Text)> = Set(),
   // The targets that take a run of readlink, which is too slow to repeat for each thread.
   unresolved: Map<(Link, FileId), Text> = Map(),
+  mount_points: Set<Text> = Set(),  // Read when they're first needed.
   has_checked_memory: Bool = false,
-  has_ruled_out_deleted_file: Bool = false,
+  has_ruled_out_by_path: Bool = false,
 }
 
 pub fn inspect(process: Pid, folder: Folder) -> Inspection {
@@ -54,12 +55,12 @@ spec fn was_checked_or_gone(thread: Pid) -> Bool {
   Search.check_thread(_, thread) returned _ or is_running(thread) returned false
 }
 
-// A deleted file is known only by its path, so it would be missed if the folder had been renamed
-// since its scan, even for a moment.
+// A deleted file or a separate link is ruled out by its path, so a hold would be missed if the
+// folder had been renamed since its scan, even for a moment.
 fn Search.check_unmoved(self) {
   path = system.any_path(@folder.path)
   now = file_details.metadata(path, true) else fail io.error(path, :changed)
-  may_have_missed_one = @has_ruled_out_deleted_file and now.changed != @folder.changed
+  may_have_missed_one = @has_ruled_out_by_path and now.changed != @folder.changed
   if folders.id_of(now) != @folder.id or may_have_missed_one { fail io.error(path, :changed) }
 }
 
@@ -166,13 +167,13 @@ fn Search.follow_link(edit self, thread: Pid, link: Link) {
   kind = link.kind_for(thread)
   if not @folder.shares_device_with(file) { return }
   target = (@unresolved.get((link, file)) else procfs.target_of(path)) catch e {
-    if @folder.locate(file, :unknown) is none { fail e }  // It may have been deleted from there.
+    if not @folder.has(file) { fail e }  // It may have been deleted from there.
     return @examine(kind, file, :unknown)
   }
 
   lookup = look_up(target)
   if not @examined.has((kind, file, target)) {
-    @examine(kind, file, name_of(file, target, lookup))
+    @examine(kind, file, @trace(thread, file, name_of(file, target, lookup)))
     @examined.add((kind, file, target))
   }
 
@@ -224,7 +225,7 @@ fn Search.check_memory(edit self, thread: Pid) {
     file = identify_mapped(mapped, lookup, @folder.device_for(name_of(mapped, path, lookup)))
     if @sighted.has((:executable, file)) { continue }
     kind: Kind = if parts.any(part => part.is_executable) { :library } else { :mapped_data }
-    name = name_of(file, path, lookup)
+    name = @trace(thread, file, name_of(file, path, lookup))
 
     // A container's own file can have any path, even one that's in the folder here.
     is_foreign = is_in_container and not @folder.shares_device_with(file)
@@ -264,6 +265,32 @@ fn may_be_hidden_in(folder: Folder, mapped: FileId, name: Name) -> Bool {
     and folder.locate(mapped, name) is none
 }
 
+// One of the folder's files can have a path outside by a hard link or by a bind mount. A bind mount
+// shows one of the folder's own folders, or else the file itself. A holder in a container has
+// mounts of its own, so the path is also tried from its root. In doubt, the name is left as it is.
+fn Search.trace(edit self, thread: Pid, file: FileId, take name: Name) -> Name {
+  // No path that goes through the folder is set aside, nor any name that's deleted or in doubt.
+  claim result == old name or (old name is :current(_) and not @folder.encloses(old name))
+
+  :current(path) = name else return name
+  if @folder.encloses(name) or not @folder.has(file) { return name }
+  is_separate = @is_separate_link(thread, file, path) catch _ { false }
+  if is_separate { :separate_link } else { name }
+}
+
+fn Search.is_separate_link(edit self, thread: Pid, file: FileId, path: Str) -> Bool {
+  own = file_details.metadata(system.any_path(path), false) else return false
+  if folders.id_of(own) != file or own.kind is :folder or own.links < 2 { return false }
+  above = "{path.cut_last('/').0}/"
+  parent = identify(system.any_path(above)) else return false
+  theirs = identify(system.any_path("/proc/{thread}/root{above}")) else parent
+  if @folder.has(parent) or @folder.has(theirs) { return false }
+
+  if @mount_points.is_empty() { @mount_points = procfs.mount_points_with(thread) }
+  inside = @folder.scanned_path(file) else panic("only the folder's files are traced")
+  not @mount_points.has(path) and not @mount_points.has(inside)
+}
+
 fn Search.examine(edit self, kind: Kind, file: FileId, name: Name) {
   // A file that has a name in the folder is never passed over in silence.
   claim if succeeds and @folder.encloses(name) { @sighted.has((kind, file)) }
@@ -274,7 +301,7 @@ fn Search.examine(edit self, kind: Kind, file: FileId, name: Name) {
       fail io.error(system.any_path(path), :changed)
     }
 
-    if name is :deleted(_) { @has_ruled_out_deleted_file = true }
+    if name is :deleted(_) | :separate_link { @has_ruled_out_by_path = true }
     return
   }
 

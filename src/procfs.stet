@@ -58,6 +58,14 @@ pub fn control_groups_of(process: Pid) -> Text {
   read_text("/proc/{process}/cgroup") catch io.Error { reason: :missing, .. } { "" }
 }
 
+// Returns where something is mounted, for this program or for the thread.
+pub fn mount_points_with(thread: Pid) -> Set<Text> {
+  path: Path = "/proc/{thread}/mountinfo"
+  text = read_text("/proc/self/mountinfo") + read_text(path)
+  lines = text.split('\n').filter(line => not line.is_empty())
+  Set.of(lines.map(line => parse_mount_point(line) else fail io.error(path, :unsupported)))
+}
+
 pub fn executable_link(thread: Pid) -> Path {
   link: Path = "/proc/{thread}/exe"
   link.any_links()
@@ -124,6 +132,12 @@ fn parse_mapping(line: Str) -> Mapping? {
     is_executable: permissions.has('x'),
     path: if line.find('/') is some(start) { unescape(line[start..]) } else { "" },
   }
+}
+
+// Reads a line such as "36 35 98:0 /shop /my\040mount rw - ext4 /dev/sda1 rw".
+fn parse_mount_point(line: Str) -> Text? {
+  point = try line.split(' ').get(4)
+  unescape(point).replace(`\040`, " ").replace(`\011`, "\t").replace(`\134`, `\`)
 }
 
 // Packs MAJOR:MINOR as makedev(3) does, to match the device in a file's metadata.

@@ -33,3 +33,6 @@ test "the largest devices and inodes match a file's metadata" {
 expect parse_mapping("7f00-7f10 rw-p 00000000 00:00 0      [heap]")?.file.inode == 0
 expect parse_mapping("7f00-7f10 rw-p 00000000 1000:00 5 /a") is none
 expect parse_mapping("7f00-7f10 rw-p") is none
+
+expect parse_mount_point(`2 1 8:0 /a /b\040\011\012\134040 rw - ext4 /dev/sda rw`) == "/b \t\n\\040"
+expect parse_mount_point("2 1 8:0 /a") is none

@@ -149,8 +149,7 @@ threading.Thread(target=shuffle).start()""")
 
     def test_hard_link(self):
         os.link("shop/notes", "alias")
-        report = self.check([self.hold("file = open('alias')")], 1, ["Close ./notes"])
-        self.assertIn(f"(under its other name, {os.getcwd()}/alias)", report)
+        self.check([self.hold("file = open('alias')")], 0, [])
 
     def test_odd_bytes(self):
         path = b"shop/a\n\xff (deleted)"
@@ -206,6 +205,17 @@ class HardLinks(ShopTest):
         pid = self.hold_open("shop-old/notes.md")
         os.remove("shop-old/notes.md")
         self.check([pid], 1, ["Close ./notes.md"])
+
+    def test_mapped_name_outside_is_deleted(self):
+        pid = self.hold(mapping("shop-old/lib/libz.so", CODE))
+        os.remove("shop-old/lib/libz.so")
+        self.check([pid], 1, ["Quit"])
+
+    def test_name_outside_cannot_be_checked(self):
+        pids = [self.hold_open("shop-old/notes.md"), self.hold(mapping("shop-old/notes.md", DATA))]
+        os.chmod("shop-old", 0)
+        report = self.check(pids, 1, ["Close ./notes.md"] * 2)
+        self.assertEqual(report.count(f"(under its other name, {os.getcwd()}/shop-old/notes.md)"), 2)
 
     def test_name_inside_is_deleted(self):
         pid = self.hold_open("shop/notes.md")
