@@ -381,3 +381,13 @@ test "whichever call fails, a way into the folder isn't taken for a link outside
   folder = Folder.scan("/shop")
   for_each_failure(() => { expect route.survey(folder).accounts_for(kind) })
 }
+
+test "no one call that goes wrong makes an open link in a sibling count" {
+  kind: Kind = each(:open_file, :output, :executable)
+  Route.link_in_sibling.start_holder(kind, :only_thread)
+  folder = Folder.scan("/shop")
+  failing_call = each(0..=60)
+  Fs.failing_calls = [failing_call]
+  expect survey_of(folder).holds == []
+  if failing_call == 60 { expect not Fs.failing_calls.is_empty() }  // Every call has had its turn.
+}

@@ -194,6 +194,18 @@ class HardLinks(ShopTest):
         for paths in itertools.permutations(["shop-old/notes.md", "shop/notes.md"]):
             self.assertNotIn("shop-old", self.check([self.hold_open(*paths)], 1, ["Close ./notes.md"]))
 
+    def test_siblings_descriptors_that_come_and_go(self):
+        pid = self.hold("""
+import time
+def churn():
+    while True:
+        for path in 'shop-old/notes.md', 'shop-old/lib/libz.so':
+            with open(path): time.sleep(0.001)
+            time.sleep(0.001)
+for _ in range(4): threading.Thread(target=churn).start()""")
+        for _ in range(100):
+            self.check([pid], 0, [])
+
     def test_name_moved_in_and_out(self):
         pid = self.hold_open("shop-old/notes.md")
         os.rename("shop-old/notes.md", "shop/kept.md")
