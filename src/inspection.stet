@@ -142,17 +142,18 @@ spec fn were_links_followed(thread: Pid) -> Bool {
 }
 
 spec fn was_followed(thread: Pid, link: Link) -> Bool {
-  Search.follow_link(_, thread, link) returned _
+  Search.follow_link(_, thread, link, _) returned _
 }
 
 // A look at a link takes several system calls, and fails, even with `denied`, if the descriptor is
-// closed or reopened between them. So only a failure that lasts is believed.
+// closed or reopened between them. So only a failure or a doubt that lasts is believed.
 fn Search.check_link(edit self, thread: Pid, link: Link) {
   claim if succeeds { was_followed(thread, link) }
 
   for attempt in 1..=link_attempts {
-    @follow_link(thread, link) catch e {
-      if attempt == link_attempts { fail e }
+    is_last_attempt = attempt == link_attempts
+    @follow_link(thread, link, is_last_attempt) catch e {
+      if is_last_attempt { fail e }
       continue
     }
 
@@ -161,19 +162,24 @@ fn Search.check_link(edit self, thread: Pid, link: Link) {
 }
 
 // The kernel follows these links to the file itself, even one that has no name left.
-fn Search.follow_link(edit self, thread: Pid, link: Link) {
+fn Search.follow_link(edit self, thread: Pid, link: Link, is_last_attempt: Bool) {
   path = link.path_for(thread).any_links()
   file = identify(path) else return check_let_go(@folder, thread, link)
   kind = link.kind_for(thread)
   if not @folder.shares_device_with(file) { return }
   target = (@unresolved.get((link, file)) else procfs.target_of(path)) catch e {
-    if not @folder.has(file) { fail e }  // It may have been deleted from there.
+    // A file that the scan didn't see may have been deleted from the folder.
+    if not (is_last_attempt and @folder.has(file)) { fail e }
     return @examine(kind, file, :unknown)
   }
 
   lookup = look_up(target)
   if not @examined.has((kind, file, target)) {
-    @examine(kind, file, @trace(thread, file, name_of(file, target, lookup)))
+    name = @trace(thread, file, name_of(file, target, lookup))
+    is_in_doubt =
+      @folder.has(file) and name is :current(_) | :unconfirmed(_) and not @folder.encloses(name)
+    if is_in_doubt and not is_last_attempt { fail io.error(path, :changed) }
+    @examine(kind, file, name)
     @examined.add((kind, file, target))
   }
 
