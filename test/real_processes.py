@@ -206,6 +206,38 @@ for _ in range(4): threading.Thread(target=churn).start()""")
         for _ in range(100):
             self.check([pid], 0, [])
 
+    def test_each_name_inside_has_its_own_step(self):
+        for name in "shop/todo.md", "shop/spare.md":
+            os.link("shop/notes.md", name)
+        helper = self.hold("""
+notes, todo = open('shop/notes.md'), open('shop/todo.md')
+if os.fork(): os.wait(); os._exit(0)
+notes.close()""")
+        report = self.check([os.getpgid(helper), helper], 1, ["Close ./notes.md", "Close ./todo.md"])
+        self.assertIn(f"""
+  [ ] Close ./notes.md
+      - it has ./notes.md open
+  [ ] Close ./todo.md
+      - it has ./todo.md open
+      - editor (pid {helper}) has ./todo.md open
+
+""", report)
+        self.assertNotIn("spare.md", report)
+
+    def test_quitting_has_reasons_for_each_name(self):
+        for name in "shop/data", "shop/plugin":
+            os.link("shop/bin/server", name)
+        pid = self.hold(mapping("shop/data", DATA) + mapping("shop/plugin", CODE))
+        self.assertCountEqual(
+            self.reasons(self.check([pid], 1, ["Quit"])),
+            ["it has ./data mapped into memory", "it has loaded the library ./plugin"])
+
+    def test_deleted_name_inside_beside_one_that_is_held(self):
+        os.link("shop/notes.md", "shop/todo.md")
+        pid = self.hold_open("shop/notes.md", "shop/todo.md")
+        os.remove("shop/notes.md")
+        self.check([pid], 1, ["Close ./notes.md", "Close ./todo.md"])
+
     def test_name_moved_in_and_out(self):
         pid = self.hold_open("shop-old/notes.md")
         os.rename("shop-old/notes.md", "shop/kept.md")
