@@ -41,6 +41,13 @@ pub fn plan(holds: [Hold]) -> Map<Step, List<Hold>> {
     not reasons.is_empty() and every hold in reasons { holds.has(hold) and releases(step, hold) }
   }
 
+  // Closing one name is never counted on to release a hold by another.
+  claim every step, reasons in result {
+    if step.action is :close(..) {
+      every hold in reasons { hold.place.path() == reasons[0].place.path() }
+    }
+  }
+
   quitting = must_quit(holds)
   steps = holds.group_by(hold => step_for(hold, quitting))
 

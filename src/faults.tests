@@ -8,6 +8,7 @@ import ./holds { Kind }
 import ./machine { FakeProcess, HideUnlinked, JustRenamed, start }
 import ./surveys { Survey, conduct }
 import ./checklist
+import ./report
 
 with Fs, Disk, FileInfo, FileControl = machine.disk()
 with Exec, Scripts = FakeExec.new(), Net = FakeStreams.new()
@@ -22,18 +23,21 @@ table file_for(kind: Kind) -> Str {
   :executable                     => "server"
 }
 
-fn start_holding(kind: Kind, path: Str, holder: Holder) {
-  var thread = FakeProcess { pid: 10 }
+fn add_hold(edit thread: FakeProcess, kind: Kind, path: Str) {
   match kind {
     :working_folder => thread.working_folder = path
     :root_folder => thread.root_folder = path
     :executable => thread.executable = path
-    :open_file => thread.descriptors = [(3, path)]
-    :output => thread.descriptors = [(1, path)]
-    :mapped_data => thread.mappings = [("r--p", path)]
-    :library => thread.mappings = [("r-xp", path)]
+    :open_file => thread.descriptors.push((3 + thread.descriptors.size, path))
+    :output => thread.descriptors.push((1, path))
+    :mapped_data => thread.mappings.push(("r--p", path))
+    :library => thread.mappings.push(("r-xp", path))
   }
+}
 
+fn start_holding(kind: Kind, path: Str, holder: Holder) {
+  var thread = FakeProcess { pid: 10 }
+  add_hold(edit thread, kind, path)
   if holder is :only_thread { return start_with_readlink(thread) }
 
   // Threads can have their own folders and descriptors, but share their program and memory.
@@ -390,4 +394,27 @@ test "no one call that goes wrong makes an open link in a sibling count" {
   Fs.failing_calls = [failing_call]
   expect survey_of(folder).holds == []
   if failing_call == 60 { expect not Fs.failing_calls.is_empty() }  // Every call has had its turn.
+}
+
+test "each name that's held is a reason, and has a Close step unless the process must quit" {
+  for name in ["/shop/a", "/shop/b", "/shop/spare", "/shop-old/a"] {
+    file_details.make_hard_link("/shop/log", system.any_path(name))
+  }
+
+  first: Kind = each(:open_file, :mapped_data, :output, :executable, :library)
+  second: Kind = each(:open_file, :mapped_data, :library)
+  path = if each(false, true) { machine.delete("/shop/a") } else { "/shop/a" }
+  var process = FakeProcess { pid: 10 }
+  add_hold(edit process, :open_file, "/shop-old/a")
+  add_hold(edit process, first, path)
+  add_hold(edit process, second, "/shop/b")
+  if first is :executable { add_hold(edit process, :library, path) }  // A program is mapped too.
+  start_with_readlink(process)
+
+  lines = report.render(survey_of(Folder.scan("/shop"))).lines().map(line => Text(line))
+  reasons = lines.filter(line => line.starts_with("      - "))
+  expect reasons.map(reason => reason.cut('/').1?.first_bytes(1) else "").sorted() == ["a", "b"]
+  can_close = [first, second].all(kind => kind is :open_file | :mapped_data)
+  expect lines.filter_map(line => line.strip_prefix("  [ ] ")).sorted()
+    == if can_close { ["Close ./a", "Close ./b"] } else { ["Quit"] }
 }

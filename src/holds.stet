@@ -8,6 +8,12 @@ pub data FileId { device: Int, inode: Int }
 // Where a file is. Each `path` starts at the folder, which is itself "".
 pub type Place = at(path: Text) | also_named(path: Text, other: Text) | deleted_from(path: Text)
 
+pub fn Place.path(self) -> Text {
+  match self {
+    :at(path) | :also_named(path, _) | :deleted_from(path) => path
+  }
+}
+
 pub type Kind =
   | working_folder
   | open_file

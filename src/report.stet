@@ -239,11 +239,7 @@ fn activity(hold: Hold) -> Text {
   }
 }
 
-fn path_of(place: Place) -> Text {
-  match place {
-    :at(path) | :also_named(path, _) | :deleted_from(path) => "./{printable(path)}"
-  }
-}
+fn path_of(place: Place) -> Text { "./{printable(place.path())}" }
 
 fn remark(place: Place) -> Text {
   match place {

@@ -1,10 +1,14 @@
 // These tests read the printed report as a user would, and share no code with the planner.
 import ./holds { FileId, Kind }
 
-// With so few applications and files, generated holds often overlap.
+// With so few applications, files and hard links, generated holds often overlap.
 type Few = Int where 1 <= it <= 3
 
-data Sample { application: Few, is_in_helper: Bool, kind: Kind, file: Few }
+data Sample { application: Few, is_in_helper: Bool, kind: Kind, file: Few, link: Few = 1 }
+
+fn Sample.name(self) -> Text {
+  if @link == 1 { "{@file}" } else { "{@file}-{@link}" }
+}
 
 data PrintedStep { heading: Text, instruction: Text, reasons: List<Text> = [] }
 
@@ -19,7 +23,7 @@ fn survey_of(samples: [Sample]) -> Survey {
       process,
       kind: sample.kind,
       file: FileId { device: 1, inode: sample.file },
-      place: :at("{sample.file}"),
+      place: :at(sample.name()),
     })
   }
 
@@ -48,7 +52,7 @@ fn PrintedStep.frees(self, sample: Sample) -> Bool {
     "Quit, and see that its helpers end too" => true
     "Quit" => not sample.is_in_helper
     "Leave the folder" => sample.kind is :working_folder
-    else => @instruction == "Close ./{sample.file}" and sample.kind is :open_file | :mapped_data
+    else => @instruction == "Close ./{sample.name()}" and sample.kind is :open_file | :mapped_data
   }
 }
 
