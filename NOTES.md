@@ -30,6 +30,7 @@
    doesn't count, even if that name is a hard link of one of my files.
 6. Renaming a file or the folder doesn't hide a hold.
 7. The program only looks. It changes no file and signals none of my processes.
+8. Once I've closed each name that the checklist gives and taken its other steps, the folder is free.
 
 ## Other rules
 - A process belongs to its parent's application if they share a process group and control groups,
@@ -39,7 +40,7 @@
 - Each hold is judged on its own, by where its name is now. A hard link outside is ruled out only if
   its path leads to the file, its parent isn't one of the folder's folders, either from here or from
   the holder's root, and neither name is a mount point. If any of that can't be checked, it counts.
-- A step is for a whole application: helpers that hold the same document share one step to close it.
+- A step is for a whole application: helpers that hold a file by the same name share one step.
   A deleted file and its replacement are two files, so each has a step, though they read the same.
 - Descriptors 1 and 2 are redirected output only if they're open for writing.
 - Applications are listed in the order given, except that those that must quit come last.

@@ -26,7 +26,7 @@ That prints something like:
 | What an application has in the folder | Its step |
 |-|-|
 | Its working folder | Leave the folder |
-| An open file, or a file mapped as data | Close that file |
+| An open file, or a file mapped as data | Close that file, with a step for each of its names that's held |
 | Its executable, a library, its root folder or its redirected output | Quit, in place of any other step |
 
 Files are recognized by device and inode, so renaming hides nothing. A file that was deleted from
@@ -56,6 +56,7 @@ files.
 - It covers every hold, and each step releases a hold that no other step does. It only quits an
   application that has a hold which leaving and closing can't release. This takes the table above
   as what a step does, and assumes that helpers end with their application.
+- A Close step is never counted on to release a hold that's listed under another name.
 - The report prints each of those steps once, under its own application's PID, and in the words for
   its action. It has a line for every hold, and for everything that couldn't be inspected.
 - The spelling of names and reasons is only tested, and so is that a name can't pass for a step.

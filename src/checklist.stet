@@ -1,14 +1,15 @@
 // Chooses the gentlest steps that release a folder.
 import ./holds { FileId, Hold, Pid }
 
-pub type Action = leave | close(FileId) | quit
+pub type Action = leave | close(FileId, path: Text) | quit
 pub data Step { application: Pid, action: Action }
 
 // What taking a step does. The claims judge the checklist by this, and the code doesn't use it.
 pub spec fn releases(step: Step, hold: Hold) -> Bool {
   step.application == hold.application and match step.action {
     :leave => hold.kind is :working_folder
-    :close(file) => file == hold.file and hold.kind is :open_file | :mapped_data
+    :close(file, path) =>
+      file == hold.file and path == hold.place.path() and hold.kind is :open_file | :mapped_data
     :quit => true
   }
 }
@@ -66,7 +67,7 @@ pub fn plan(holds: [Hold]) -> Map<Step, List<Hold>> {
 fn gentlest_action(hold: Hold) -> Action {
   match hold.kind {
     :working_folder => :leave
-    :open_file | :mapped_data => :close(hold.file)
+    :open_file | :mapped_data => :close(hold.file, hold.place.path())
     :output | :executable | :library | :root_folder => :quit
   }
 }

@@ -13,12 +13,12 @@ test "nothing held needs no steps" { expect plan([]).is_empty() }
 
 test "leaving and closing are preferred to quitting, however many steps they take" {
   expect actions([held(1, :working_folder), held(1, :open_file), held(1, :mapped_data, budget)])
-    == [:leave, :close(notes), :close(budget)]
+    == [:leave, :close(notes, ""), :close(budget, "")]
 }
 
 test "an application closes a document once, however it's held" {
   in_helper = Hold { ..held(1, :open_file), process: 2 }
-  expect actions([held(1, :open_file), held(1, :mapped_data), in_helper]) == [:close(notes)]
+  expect actions([held(1, :open_file), held(1, :mapped_data), in_helper]) == [:close(notes, "")]
 }
 
 test "an application that has to quit gets no other step" {
@@ -28,5 +28,5 @@ test "an application that has to quit gets no other step" {
 
 test "quitting one application releases nothing for another" {
   expect plan([held(1, :library), held(2, :open_file)]).keys()
-    == [Step { application: 1, action: :quit }, Step { application: 2, action: :close(notes) }]
+    == [Step { application: 1, action: :quit }, Step { application: 2, action: :close(notes, "") }]
 }

@@ -377,6 +377,24 @@ test "a file with several names is held by any way into the folder, but not by a
   expect survey.kinds() == if route.counts { [kind] } else { [] }
 }
 
+test "a hold through a mounted folder is listed by the name that it uses there" {
+  route: Route = each(:mounted_folder, :mounted_in_container)
+  route.start_holder(each(:open_file, :mapped_data), :only_thread)
+  path = if route is :mounted_folder { "/mnt/src/a" } else { "/shop-old/src/a" }
+  expect route.survey(Folder.scan("/shop")).holds.map(hold => hold.place)
+    == [:also_named("src/a", path)]
+}
+
+test "a container's path that leads nowhere from here is followed from its own root" {
+  Route.mounted_in_container.start_holder(:mapped_data, :only_thread)
+  io.remove("/shop-old/src/a")
+  folder = Folder.scan("/shop")
+  device = folder.id.device  // The path can't confirm the mapping, so it needs the real device.
+  io.save("/proc/10/maps", io.read_text("/proc/10/maps").replace("fff:ff", "0:{device.hex(2)}"))
+  expect survey_of(folder).holds.map(hold => hold.place)
+    == [:also_named("src/a", "/shop-old/src/a")]
+}
+
 test "whichever call fails, a way into the folder isn't taken for a link outside" {
   set_time_limit(120s)
   kind: Kind = each(:open_file, :library)  // The other kinds are read in one of these two ways.

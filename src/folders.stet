@@ -11,7 +11,8 @@ pub type Name =
   | current(Text)
   | deleted(Text)
   | unconfirmed(Text)  // It leads to another file or to none, as it does just after a rename.
-  | separate_link      // It's a hard link that lies outside the folder, and still exists.
+  | mounted(path: Text, inside: Text)  // It leads through a bind mount to this name in the folder.
+  | separate_link  // It's a hard link that lies outside the folder, and still exists.
   | unknown
 
 pub data Unreadable { path: Text, reason: system.FsError }
@@ -91,6 +92,12 @@ pub fn Folder.device_for(self, name: Name) -> Int? {
 // Returns the absolute path at which the scan saw the file.
 pub fn Folder.scanned_path(self, file: FileId) -> Text? { "{@path}/{try @contents.get(file)}" }
 
+// Returns the path of a name in one of the scanned folders, starting at this one.
+pub fn Folder.path_in(self, parent: FileId, name: Str) -> Text? {
+  above = try @contents.get(parent)
+  if above.is_empty() { name } else { "{above}/{name}" }
+}
+
 // Whether the scan saw the file, under any name.
 pub fn Folder.has(self, file: FileId) -> Bool { @contents.has(file) }
 
@@ -107,16 +114,24 @@ pub fn Folder.locate(self, file: FileId, name: Name) -> Place? {
     :separate_link => false
     :current(path) | :deleted(path) => @contents.has(file) or is_within(@path.bytes, path.bytes)
     :unconfirmed(_) | :unknown => @contents.has(file)
+    :mounted(..) => true
+  }
+
+  // A name that's in the folder, or was deleted from it, is never swapped for another of the
+  // file's.
+  claim if name is :current(path) | :deleted(path) and path_below(@path, path) is some(below) {
+    result is some(place) and place.path() == below
   }
 
   if name is :separate_link { return none }
+  if name is :mounted(path, inside) { return :also_named(inside, path) }
   if name is :current(path) and path_below(@path, path) is some(below) { return :at(below) }
-  if @contents.get(file) is some(scanned) {
-    return if name is :current(other) { :also_named(scanned, other) } else { :at(scanned) }
+  if name is :deleted(path) and path_below(@path, path) is some(below) {
+    return :deleted_from(below)
   }
 
-  :deleted(path) = name else return none
-  :deleted_from(try path_below(@path, path))
+  scanned = try @contents.get(file)
+  if name is :current(other) { :also_named(scanned, other) } else { :at(scanned) }
 }
 
 // The folder's last name has to end where one of the path's does, so /shop-old isn't within /shop.

@@ -19,8 +19,7 @@ type Link = executable | root_folder | working_folder | descriptor(Int)
 
 type Search {
   folder: read Folder,
-  sightings: List<Sighting> = [],
-  sighted: Set<(Kind, FileId)> = Set(),
+  sightings: Set<Sighting> = Set(),
   // Threads usually share their links, so each target is examined once.
   examined: Set<(Kind, FileId, Text)> = Set(),
   // The targets that take a run of readlink, which is too slow to repeat for each thread.
@@ -39,10 +38,10 @@ pub fn inspect(process: Pid, folder: Folder) -> Inspection {
     search.check_process(process)
     search.check_unmoved()
   } catch e {
-    return Inspection { sightings: search.sightings, failure: e }
+    return Inspection { sightings: search.sightings.keys(), failure: e }
   }
 
-  Inspection { sightings: search.sightings, failure: none }
+  Inspection { sightings: search.sightings.keys(), failure: none }
 }
 
 spec fn were_threads_checked(process: Pid) -> Bool {
@@ -229,7 +228,7 @@ fn Search.check_memory(edit self, thread: Pid) {
   for (mapped, path), parts in files {
     lookup = look_up(path)
     file = identify_mapped(mapped, lookup, @folder.device_for(name_of(mapped, path, lookup)))
-    if @sighted.has((:executable, file)) { continue }
+    if @examined.has((:executable, file, path)) { continue }
     kind: Kind = if parts.any(part => part.is_executable) { :library } else { :mapped_data }
     name = @trace(thread, file, name_of(file, path, lookup))
 
@@ -271,27 +270,38 @@ fn may_be_hidden_in(folder: Folder, mapped: FileId, name: Name) -> Bool {
     and folder.locate(mapped, name) is none
 }
 
-// One of the folder's files can have a path outside by a hard link or by a bind mount. A bind mount
-// shows one of the folder's own folders, or else the file itself. A holder in a container has
-// mounts of its own, so the path is also tried from its root. In doubt, the name is left as it is.
+// One of the folder's files can have a path outside by a bind mount or by a hard link. In doubt,
+// the name is left as it is.
 fn Search.trace(edit self, thread: Pid, file: FileId, take name: Name) -> Name {
-  // No path that goes through the folder is set aside, nor any name that's deleted or in doubt.
-  claim result == old name or (old name is :current(_) and not @folder.encloses(old name))
+  // No path that goes through the folder is set aside, nor any name that's deleted or unconfirmed.
+  claim if result is :separate_link and old name is not :separate_link {
+    old name is :current(_) and not @folder.encloses(old name)
+  }
 
-  :current(path) = name else return name
+  :current(path) | :unconfirmed(path) = name else return name
   if @folder.encloses(name) or not @folder.has(file) { return name }
-  is_separate = @is_separate_link(thread, file, path) catch _ { false }
+  (above, some(last)) = path.cut_last('/') else return name
+
+  // A holder in a container has mounts of its own, so the path is tried from its root first.
+  for root in ["/proc/{thread}/root", ""] {
+    match look_up("{root}{above}/") {
+      :found(parent) => if @folder.path_in(parent, last) is some(inside) {
+        is_there = not last.is_empty() and look_up("{root}{path}") == :found(file)
+        return if is_there { :mounted(path, inside) } else { name }
+      }
+      :missing => if root.is_empty() { return name }
+      :failed => return name
+    }
+  }
+
+  is_separate = name is :current(_) and (@is_hard_link(thread, file, path) catch _ { false })
   if is_separate { :separate_link } else { name }
 }
 
-fn Search.is_separate_link(edit self, thread: Pid, file: FileId, path: Str) -> Bool {
+// Whether the path is a further name of the file, and not the file itself mounted in or out.
+fn Search.is_hard_link(edit self, thread: Pid, file: FileId, path: Str) -> Bool {
   own = file_details.metadata(system.any_path(path), false) else return false
   if folders.id_of(own) != file or own.kind is :folder or own.links < 2 { return false }
-  above = "{path.cut_last('/').0}/"
-  parent = identify(system.any_path(above)) else return false
-  theirs = identify(system.any_path("/proc/{thread}/root{above}")) else parent
-  if @folder.has(parent) or @folder.has(theirs) { return false }
-
   if @mount_points.is_empty() { @mount_points = procfs.mount_points_with(thread) }
   inside = @folder.scanned_path(file) else panic("only the folder's files are traced")
   not @mount_points.has(path) and not @mount_points.has(inside)
@@ -299,7 +309,9 @@ fn Search.is_separate_link(edit self, thread: Pid, file: FileId, path: Str) -> B
 
 fn Search.examine(edit self, kind: Kind, file: FileId, name: Name) {
   // A file that has a name in the folder is never passed over in silence.
-  claim if succeeds and @folder.encloses(name) { @sighted.has((kind, file)) }
+  claim if succeeds and @folder.encloses(name) {
+    any sighting in @sightings { sighting.kind == kind and sighting.file == file }
+  }
 
   place = @folder.locate(file, name) else {
     // A rename can hide a file from the scan, and then outdate its name too.
@@ -311,10 +323,8 @@ fn Search.examine(edit self, kind: Kind, file: FileId, name: Name) {
     return
   }
 
-  if @sighted.has((kind, file)) { return }
   if not @folder.encloses(name) { check_still_inside(@folder, file) }
-  @sighted.add((kind, file))
-  @sightings.push(Sighting { kind, file, place })
+  @sightings.add(Sighting { kind, file, place })
 }
 
 // Since the scan, a file may have been moved out, or deleted and its inode given to another. It may

@@ -183,7 +183,7 @@ fn wording(survey: Survey, line: Line) -> Text {
   claim if line is :step(step, reasons) {
     match step.action {
       :leave => result == "  [ ] Leave the folder"
-      :close(_) => any hold in reasons { result == "  [ ] Close {path_of(hold.place)}" }
+      :close(..) => any hold in reasons { result == "  [ ] Close {path_of(hold.place)}" }
       :quit => result.starts_with("  [ ] Quit")
     }
   }
@@ -220,7 +220,7 @@ fn headline(survey: Survey) -> Text {
 fn instruction(step: Step, reasons: [Hold]) -> Text {
   match step.action {
     :leave => "Leave the folder"
-    :close(_) => "Close {path_of(reasons[0].place)}"
+    :close(..) => "Close {path_of(reasons[0].place)}"
     :quit if reasons.all(hold => hold.process == step.application) => "Quit"
     :quit => "Quit, and see that its helpers end too"
   }
