@@ -42,6 +42,10 @@
   the holder's root, and neither name is a mount point. If any of that can't be checked, it counts.
 - A step is for a whole application: helpers that hold a file by the same name share one step.
   A deleted file and its replacement are two files, so each has a step, though they read the same.
+- A hold by a name that was deleted from the folder is listed under that name, even if the file has
+  another there. If a hold's name can't be tied to one in the folder, as when it was outside and is
+  deleted, it's listed under a name by which its application holds the file, or else under any of
+  the file's names.
 - Descriptors 1 and 2 are redirected output only if they're open for writing.
 - Applications are listed in the order given, except that those that must quit come last.
 - A process that's given twice, or by the ID of one of its threads, counts once. All of its threads

@@ -67,8 +67,9 @@ files.
   No other process is inspected.
 - "In use" means that an inspection found a hold, and anything else that isn't free is "can't tell".
   Each has its exit code, unless the report couldn't be written.
-- The holds are just those that the inspections found, each under the owner that was worked out for
-  its process. That's the process itself, or else one in the same process group and control groups
+- The holds are just those that the inspections found, and only a name that was guessed may be
+  replaced. Each is under the owner that was worked out for its process.
+  That's the process itself, or else one in the same process group and control groups
   that isn't PID 1 or a listed launcher. Choosing the right one of those is only tested, and so is
   telling which program it runs.
 

@@ -14,6 +14,10 @@ pub fn Place.path(self) -> Text {
   }
 }
 
+fn Place.renamed(self, path: Text) -> Place {
+  if self is :also_named(_, other) { :also_named(path, other) } else { :at(path) }
+}
+
 pub type Kind =
   | working_folder
   | open_file
@@ -29,4 +33,40 @@ pub data Hold {
   kind: Kind,
   file: FileId,
   place: Place,
+  // The place is one of the file's names, but maybe not the one that's held.
+  is_guess: Bool = false,
+}
+
+// A guess gives way to a name by which its application does hold the file, so that they share a
+// step.
+pub fn settle_guesses(holds: [Hold]) -> List<Hold> {
+  // No hold is dropped or made up, and only a guess is renamed.
+  claim every hold in holds {
+    any settled in result { is_settled_as(hold, settled) }
+  }
+
+  claim every settled in result {
+    any hold in holds { is_settled_as(hold, settled) }
+  }
+
+  known = Map.of(
+    holds.filter(hold => not hold.is_guess),
+    hold => ((hold.application, hold.file), hold.place.path()),
+  )
+  Set.of(holds.map(hold => settle(hold, known))).keys()
+}
+
+spec fn is_settled_as(hold: Hold, settled: Hold) -> Bool {
+  settled
+    == if hold.is_guess {
+      Hold { ..hold, place: settled.place, is_guess: settled.is_guess }
+    } else {
+      hold
+    }
+}
+
+fn settle(hold: Hold, known: Map<(Pid, FileId), Text>) -> Hold {
+  if not hold.is_guess { return hold }
+  path = known.get((hold.application, hold.file)) else return hold
+  Hold { ..hold, place: hold.place.renamed(path), is_guess: false }
 }

@@ -6,7 +6,7 @@ import ./folders { Folder, Name }
 import ./holds { FileId, Kind, Pid, Place }
 import ./procfs
 
-pub data Sighting { kind: Kind, file: FileId, place: Place }
+pub data Sighting { kind: Kind, file: FileId, place: Place, is_guess: Bool }
 
 // If there's a failure, the process may hold more than was sighted.
 pub data Inspection { sightings: List<Sighting>, failure: io.Error? }
@@ -324,7 +324,9 @@ fn Search.examine(edit self, kind: Kind, file: FileId, name: Name) {
   }
 
   if not @folder.encloses(name) { check_still_inside(@folder, file) }
-  @sightings.add(Sighting { kind, file, place })
+  is_guess =
+    not (name is :mounted(..) or (name is :current(_) | :deleted(_) and @folder.encloses(name)))
+  @sightings.add(Sighting { kind, file, place, is_guess })
 }
 
 // Since the scan, a file may have been moved out, or deleted and its inode given to another. It may

@@ -2,7 +2,7 @@
 import io
 import ./applications { Process }
 import ./folders { Folder, Unreadable }
-import ./holds { Hold, Pid }
+import ./holds { Hold, Pid, settle_guesses }
 import ./inspection { Sighting, inspect }
 import ./procfs
 
@@ -118,13 +118,30 @@ pub fn conduct(folder: Folder, processes: [Pid]) -> Survey {
       kind: sighting.kind,
       file: sighting.file,
       place: sighting.place,
+      is_guess: sighting.is_guess,
     }))
+  }
+
+  prove every inspect(pid, _) returned found {
+    every sighting in found.sightings {
+      any hold in holds {
+        records(hold, pid, sighting) and hold.is_guess == sighting.is_guess
+      }
+    }
+  }
+
+  prove every hold in holds {
+    any inspect(pid, _) returned found {
+      any sighting in found.sightings {
+        records(hold, pid, sighting) and hold.is_guess == sighting.is_guess
+      }
+    }
   }
 
   Survey {
     folder: folder.path,
     process_count: processes.size,
-    holds,
+    holds: settle_guesses(holds),
     uninspected,
     unreadable: folder.unreadable,
     names,
@@ -135,7 +152,7 @@ spec fn records(hold: Hold, process: Pid, sighting: Sighting) -> Bool {
   hold.process == process
     and hold.kind == sighting.kind
     and hold.file == sighting.file
-    and hold.place == sighting.place
+    and (hold.place == sighting.place or sighting.is_guess)
 }
 
 fn name_of(pid: Pid) -> Text {

@@ -238,6 +238,19 @@ notes.close()""")
         os.remove("shop/notes.md")
         self.check([pid], 1, ["Close ./notes.md", "Close ./todo.md"])
 
+    def test_deleted_name_outside_shares_the_step_of_one_that_is_held(self):
+        for name in "shop/a.md", "shop/z.md":
+            os.link("shop/notes.md", name)
+        alone = self.hold_open("shop-old/notes.md", "shop/notes.md")
+        helper = self.hold("""
+file = open('shop/notes.md')
+if os.fork(): os.wait(); os._exit(0)
+file = open('shop-old/notes.md')""")
+        os.remove("shop-old/notes.md")
+        report = self.check([alone], 1, ["Close ./notes.md"])
+        self.assertEqual(self.reasons(report), ["it has ./notes.md open"])
+        self.check([helper, os.getpgid(helper)], 1, ["Close ./notes.md"])
+
     def test_name_moved_in_and_out(self):
         pid = self.hold_open("shop-old/notes.md")
         os.rename("shop-old/notes.md", "shop/kept.md")
