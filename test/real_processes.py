@@ -251,6 +251,20 @@ file = open('shop-old/notes.md')""")
         self.assertEqual(self.reasons(report), ["it has ./notes.md open"])
         self.check([helper, os.getpgid(helper)], 1, ["Close ./notes.md"])
 
+    def test_mapped_name_that_looks_escaped(self):
+        for name in r"a\012", r"\012b\012", "c\n", "d\\":
+            inside, outside = f"shop/{name}", f"shop-old/{name}"
+            for path in inside, outside:
+                os.link("shop/notes.md", path)
+            steps = ["Close ./" + name.replace("\n", r"\n")]
+            with self.subTest(name=name):
+                self.check([self.hold(mapping(outside, DATA))], 0, [])
+                self.check([self.hold(mapping(inside, DATA))], 1, steps)
+            with self.subTest(name=name, is_deleted=True):
+                pid = self.hold(f"kept = open({inside!r})" + mapping(inside, DATA))
+                os.remove(inside)
+                self.assertEqual(self.check([pid], 1, steps).count("(since deleted)"), 2)
+
     def test_name_moved_in_and_out(self):
         pid = self.hold_open("shop-old/notes.md")
         os.rename("shop-old/notes.md", "shop/kept.md")
