@@ -15,7 +15,11 @@ pub fn Place.path(self) -> Text {
 }
 
 fn Place.renamed(self, path: Text) -> Place {
-  if self is :also_named(_, other) { :also_named(path, other) } else { :at(path) }
+  match self {
+    :at(_) => :at(path)
+    :also_named(_, other) => :also_named(path, other)
+    :deleted_from(_) => :deleted_from(path)
+  }
 }
 
 pub type Kind =

@@ -225,7 +225,8 @@ fn Search.check_memory(edit self, thread: Pid) {
   is_in_container = has_own_root(thread)
   var failures = List<io.Error>()
   files = mappings.group_by(mapping => (mapping.file, mapping.path_given(@folder.path)))
-  for (mapped, path), parts in files {
+  for (mapped, listed), parts in files {
+    path = spelling_of(mapped, listed)
     lookup = look_up(path)
     file = identify_mapped(mapped, lookup, @folder.device_for(name_of(mapped, path, lookup)))
     if @examined.has((:executable, file, path)) { continue }
@@ -251,6 +252,13 @@ fn Search.check_memory(edit self, thread: Pid) {
 
   // Threads share their memory, so once is enough, unless this one let go of it meanwhile.
   @has_checked_memory = identify(procfs.executable_link(thread)) is not none
+}
+
+// What `maps` gives as a line break may be a \012 in the name, if only that leads to the file.
+fn spelling_of(mapped: FileId, path: Str) -> Text {
+  if not path.has('\n') or look_up(path) is not :missing { return path }
+  literal = path.replace("\n", `\012`)
+  if look_up(literal) is :found(file) and file.inode == mapped.inode { literal } else { path }
 }
 
 // In doubt this is false, which rules out no file.
@@ -324,8 +332,15 @@ fn Search.examine(edit self, kind: Kind, file: FileId, name: Name) {
   }
 
   if not @folder.encloses(name) { check_still_inside(@folder, file) }
-  is_guess =
-    not (name is :mounted(..) or (name is :current(_) | :deleted(_) and @folder.encloses(name)))
+  is_guess = match name {
+    :mounted(..) => false
+    :current(_) => not @folder.encloses(name)
+    // There's no telling a line break in a deleted mapping's name from a \012.
+    :deleted(_) =>
+      not @folder.encloses(name) or (kind is :mapped_data | :library and place.path().has('\n'))
+    else => true
+  }
+
   @sightings.add(Sighting { kind, file, place, is_guess })
 }
 
