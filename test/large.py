@@ -20,6 +20,15 @@ kept = [open(f'shop/0/{file}') for file in range(500)]
 for _ in range(100): threading.Thread(target=threading.Event().wait).start()"""))
         self.check(pids, 1, ["Leave the folder"] * 100 + [f"Close ./0/{n}" for n in range(500)])
 
+    def test_many_hard_links(self):
+        for n in range(400):
+            for folder in "shop", "shop-old":
+                os.link("shop/notes", f"{folder}/{n}")
+        theirs = "kept = [open(f'shop-old/{n}') for n in range(400)]"
+        ours = "also = [open(f'shop/{n}') for n in range(0, 400, 2)]"
+        self.check([self.hold(theirs)], 0, [])
+        self.check([self.hold(f"{theirs}; {ours}")], 1, [f"Close ./{n}" for n in range(0, 400, 2)])
+
     def test_many_threads_that_share_deleted_files(self):
         pid = self.hold("""
 kept = [open(f'shop/{file}', 'w') for file in range(50)]
