@@ -1,24 +1,11 @@
 # Notes
 
 ## Open questions
-- **Should a listening socket or a file watch count?** For now, no, since the spec doesn't list
-  them. So the folder is free while a server listens on `shop/app.sock`, which retiring it would cut
-  off. Nor does a descriptor count while it's in transit on a socket.
-- **May threads be assumed to share their descriptors?** For now, no, since a thread can have its
-  own, and /proc doesn't say if it does. So the time grows with threads times descriptors: some 3 s
-  for 200 by 1,000, and 100 s for 1,000 by 4,000. Checking one thread for all that list the same
-  numbers would be far quicker, but could miss a hold.
-- **Does a file count if it was deleted from an earlier folder of the same name,** as after
-  `rm -rf shop; git clone`? For now, yes, since a deleted file is known only by its path. That goes
-  for the earlier folder itself too.
-- **Are "her given processes" only the PIDs that she lists?** For now, yes. Their children aren't
-  checked unless they're listed too. Their ancestors are only read to name the application.
-- **Is a PID that doesn't exist one that "couldn't be inspected"?** For now, yes, since it may be a
-  typing mistake for the real holder.
-- **Does a deleted file count if its holder knew it by a path outside the folder,** as through a
-  bind mount or in a container? For now, no, since nothing is left to tie it to the folder. On Btrfs
-  and overlayfs, nor does a file that's only mapped through a deleted hard link outside, since that
-  looks just like shared memory with the same inode number.
+- **Which name should a step give for a hold whose own name is deleted?** Such a hold counts as it
+  always did, yet a name that nobody holds gets no step. For now, a name that was deleted from the
+  folder gets its own step, marked "since deleted", even if the file has another name there. One
+  that was deleted outside shares the step of a name by which its application holds the file. So
+  "Close ./notes.md" can also mean closing what the application knows as shop-old/notes.md.
 
 ## Rules that must always hold
 1. Every hold that's found is released by a step of my checklist.
@@ -26,13 +13,23 @@
 3. I'm never told to quit an application if leaving the folder or closing documents would do.
 4. The folder is never declared free if something holds it, or if any process, or any part of the
    folder, couldn't be inspected.
-5. A sibling folder with a similar name never counts. A hold by a name that's now in a sibling folder
-   doesn't count, even if that name is a hard link of one of my files.
+5. A sibling folder with a similar name never counts. A hold by a name that's now in a sibling
+   folder doesn't count, even if that name is a hard link of one of my files.
 6. Renaming a file or the folder doesn't hide a hold.
 7. The program only looks. It changes no file and signals none of my processes.
-8. Once I've closed each name that the checklist gives and taken its other steps, the folder is free.
+8. Once I've closed each name that the checklist gives and taken its other steps, the folder is
+   free.
 
 ## Other rules
+- Only the given PIDs are checked. Their ancestors are only read to name the application. A PID that
+  doesn't exist counts as not inspected.
+- Listening sockets, file watches and descriptors in transit don't count.
+- Every thread's descriptors are checked, however long that takes. Missing a hold is worse than
+  waiting.
+- A file that was deleted from an earlier folder of the same path counts, and so does that folder. A
+  deleted file that its holder knew only by an outside path doesn't. On Btrfs and overlayfs, nor
+  does a file that's only mapped through a deleted hard link outside, which looks like shared
+  memory.
 - A process belongs to its parent's application if they share a process group and control groups,
   unless the parent is PID 1, a shell or another launcher (see `launchers` in
   src/applications.stet). If its family or its parent's program can't be read, it's an application
@@ -42,14 +39,11 @@
   the holder's root, and neither name is a mount point. If any of that can't be checked, it counts.
 - A step is for a whole application: helpers that hold a file by the same name share one step.
   A deleted file and its replacement are two files, so each has a step, though they read the same.
-- A hold by a name that was deleted from the folder is listed under that name, even if the file has
-  another there. If a hold's name can't be tied to one in the folder, as when it was outside and is
-  deleted, it's listed under a name by which its application holds the file, or else under any of
-  the file's names.
+- If a hold's name can't be tied to one in the folder, it's listed under a name by which its
+  application holds the file, or else under any of the file's names.
 - Descriptors 1 and 2 are redirected output only if they're open for writing.
 - Applications are listed in the order given, except that those that must quit come last.
-- A process that's given twice, or by the ID of one of its threads, counts once. All of its threads
-  are checked.
+- A process that's given twice, or by the ID of one of its threads, counts once.
 - A zombie holds nothing. A process that's still exiting, or that vanishes while it's being checked,
   counts as not inspected.
 - Holds that were found in a process that couldn't be fully inspected still get their steps.

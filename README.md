@@ -33,11 +33,8 @@ Files are recognized by device and inode, so renaming hides nothing. A file that
 the folder and is still held counts too.
 
 A hold doesn't count if it's by a separate hard link that lies outside the folder and still exists,
-as in a copy made by `cp -al`. A hold through a symbolic link or a bind mount does count. So does one
-by a deleted name, if that was in the folder or the file still has a name there. If there's no
-telling whether a name outside is a separate link, the hold counts. That happens if its path can't be
-checked from here, as in a container or a folder that you may not search, if it's being renamed, or
-if the file is itself mounted.
+as in a copy made by `cp -al`. A hold through a symbolic link or a bind mount does count. So does
+one by a deleted name, if that was in the folder or the file still has a name there.
 
 | Exit code | Meaning |
 |-|-|
@@ -46,10 +43,24 @@ if the file is itself mounted.
 | 2 | The command line is wrong, the folder can't be opened, or the report couldn't be written |
 | 3 | No hold was found, but a process or a part of the folder couldn't be inspected, or changed meanwhile |
 
-The report is a snapshot, so run it again after you take the steps. It doesn't see file watches,
-listening sockets, or a document that an editor has read and closed. It can miss a deleted file if
-a folder above the given one is renamed and back during the run. It runs `readlink` to name deleted
-files.
+## Limits
+- The report is a snapshot, so run it again after you take the steps.
+- A process's children aren't checked unless you give them too. A PID that doesn't exist keeps the
+  folder from being called free, since it may be a typing mistake.
+- It doesn't see listening sockets, file watches, descriptors in transit on a socket, or a document
+  that an editor has read and closed.
+- If there's no telling whether a name outside is a separate hard link, the hold counts. That
+  happens if its path can't be checked from here, as in a container or a folder that you may not
+  search, if it's being renamed, or if the file is itself a mount point.
+- Such a hold, or one by a deleted name outside, is listed under one of the file's names in the
+  folder. The application may know the file by another.
+- A deleted file is known only by its path, which `readlink` is run to find. So it counts if it was
+  in an earlier folder of the same path, as after `rm -rf shop; git clone`. It doesn't if its holder
+  knew it only by a path outside, as through a bind mount. It can be missed if a folder above the
+  given one is renamed and back during the run.
+- On Btrfs and overlayfs, a file that's only mapped through a deleted hard link outside is missed.
+- Every thread's descriptors are checked, so the time grows with threads times descriptors. It's
+  some 6 s for 200 by 1,000.
 
 ## What's proved
 **The checklist**
@@ -68,10 +79,9 @@ files.
 - "In use" means that an inspection found a hold, and anything else that isn't free is "can't tell".
   Each has its exit code, unless the report couldn't be written.
 - The holds are just those that the inspections found, and only a name that was guessed may be
-  replaced. Each is under the owner that was worked out for its process.
-  That's the process itself, or else one in the same process group and control groups
-  that isn't PID 1 or a listed launcher. Choosing the right one of those is only tested, and so is
-  telling which program it runs.
+  replaced. Each is under the owner that was worked out for its process. That's the process itself,
+  or else one in the same process group and control groups that isn't PID 1 or a listed launcher.
+  Choosing the right one of those is only tested, and so is telling which program it runs.
 
 **Finding holds**
 - An inspection that reports no failure has checked each thread that /proc listed, or seen that it's
@@ -80,8 +90,10 @@ files.
 - A held file is matched to the folder if the scan saw it, under any name but one that was judged to
   be a separate link. Any other is matched only if its path goes through the folder itself, which a
   path in `shop-old` never does for `shop`.
-- A name is never judged to be a separate link if it goes through the folder, or is known to be
+- Tracing a name never judges it a separate link if it goes through the folder, or is known to be
   deleted. Telling a separate link from a bind mount is only tested.
+- A name that's in the folder, or was deleted from it, is matched as itself, and not as another of
+  the file's names. That each such name is kept and listed is only tested.
 - Examining a file whose path goes through the folder gives a hold or a failure.
 - Finding a file's identity and path is only tested. So are setting a container's files aside, and
   what becomes of a match whose path is outside the folder.
@@ -92,8 +104,8 @@ Scanning the folder, reading /proc and noticing when either fails, and the parts
   good. That's done for each kind of hold, on present and deleted files, in a first or second
   thread.
 - Generated reports are read back as a user would read them, and their steps tried on the holds.
-- Each kind of hold is also tried on a file that's renamed or moved out during the run, and by each
-  route to a file with several names.
+- Each kind of hold is also tried on a file that's renamed or moved out during the run. Those that a
+  file can have are tried by hard links and mounts, inside the folder and out.
 - Scripts run the built program on real processes, also while their files are being renamed. Btrfs,
   overlayfs, FUSE, bind mounts, containers, root folders and other changes during a run are only
   simulated.
