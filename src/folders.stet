@@ -105,16 +105,15 @@ pub fn Folder.has_inode(self, inode: Int) -> Bool {
   @devices.any(device => @contents.has(FileId { device, inode }))
 }
 
-// Identity finds a file under any name. The name finds what the scan couldn't see: a file that was
-// deleted, or that arrived afterward.
+// A path in the folder says which name is held, and finds what the scan couldn't see: a file that
+// was deleted, or that arrived afterward. Identity finds a file by any other way in.
 pub fn Folder.locate(self, file: FileId, name: Name) -> Place? {
   // A separate link outside never counts. By any other name, a file counts just if the scan saw it,
   // or its path goes through the folder.
   claim (result is not none) == match name {
     :separate_link => false
     :current(path) | :deleted(path) => @contents.has(file) or is_within(@path.bytes, path.bytes)
-    :unconfirmed(_) | :unknown => @contents.has(file)
-    :mounted(..) => true
+    :mounted(..) | :unconfirmed(_) | :unknown => @contents.has(file)
   }
 
   // A name that's in the folder, or was deleted from it, is never swapped for another of the
@@ -124,14 +123,17 @@ pub fn Folder.locate(self, file: FileId, name: Name) -> Place? {
   }
 
   if name is :separate_link { return none }
-  if name is :mounted(path, inside) { return :also_named(inside, path) }
   if name is :current(path) and path_below(@path, path) is some(below) { return :at(below) }
   if name is :deleted(path) and path_below(@path, path) is some(below) {
     return :deleted_from(below)
   }
 
   scanned = try @contents.get(file)
-  if name is :current(other) { :also_named(scanned, other) } else { :at(scanned) }
+  match name {
+    :mounted(other, inside) => :also_named(inside, other)
+    :current(other) => :also_named(scanned, other)
+    else => :at(scanned)
+  }
 }
 
 // The folder's last name has to end where one of the path's does, so /shop-old isn't within /shop.

@@ -179,8 +179,8 @@ class HardLinks(ShopTest):
         return [line.removeprefix("      - ") for line in lines if line.startswith("      - ")]
 
     def test_siblings_program_library_and_document(self):
-        pids = [self.spawn("shop-old/bin/server").pid,
-                self.hold("file = open('shop-old/notes.md')" + mapping("shop-old/lib/libz.so", CODE))]
+        code = "file = open('shop-old/notes.md')" + mapping("shop-old/lib/libz.so", CODE)
+        pids = [self.spawn("shop-old/bin/server").pid, self.hold(code)]
         self.check(pids, 0, [])
         self.check(pids, 1, ["Quit", "Quit"], folder="shop-old")
 
@@ -192,7 +192,8 @@ class HardLinks(ShopTest):
 
     def test_open_by_both_names(self):
         for paths in itertools.permutations(["shop-old/notes.md", "shop/notes.md"]):
-            self.assertNotIn("shop-old", self.check([self.hold_open(*paths)], 1, ["Close ./notes.md"]))
+            report = self.check([self.hold_open(*paths)], 1, ["Close ./notes.md"])
+            self.assertNotIn("shop-old", report)
 
     def test_siblings_descriptors_that_come_and_go(self):
         pid = self.hold("""
@@ -213,7 +214,8 @@ for _ in range(4): threading.Thread(target=churn).start()""")
 notes, todo = open('shop/notes.md'), open('shop/todo.md')
 if os.fork(): os.wait(); os._exit(0)
 notes.close()""")
-        report = self.check([os.getpgid(helper), helper], 1, ["Close ./notes.md", "Close ./todo.md"])
+        pids = [os.getpgid(helper), helper]
+        report = self.check(pids, 1, ["Close ./notes.md", "Close ./todo.md"])
         self.assertIn(f"""
   [ ] Close ./notes.md
       - it has ./notes.md open
@@ -286,7 +288,8 @@ file = open('shop-old/notes.md')""")
         pids = [self.hold_open("shop-old/notes.md"), self.hold(mapping("shop-old/notes.md", DATA))]
         os.chmod("shop-old", 0)
         report = self.check(pids, 1, ["Close ./notes.md"] * 2)
-        self.assertEqual(report.count(f"(under its other name, {os.getcwd()}/shop-old/notes.md)"), 2)
+        remark = f"(under its other name, {os.getcwd()}/shop-old/notes.md)"
+        self.assertEqual(report.count(remark), 2)
 
     def test_name_inside_is_deleted(self):
         pid = self.hold_open("shop/notes.md")
