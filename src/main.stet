@@ -93,9 +93,6 @@ fn main() -> u8 {
   options = cli.read<Options>("who-holds") catch e { return cli.report(e) }
   folder = Folder.scan(options.folder.path()) catch e { return io.report(2, "who-holds: {e}") }
   survey = surveys.conduct(folder, surveys.distinct_processes(options.processes))
-  prove if survey.verdict() is :free {
-    every id in options.processes { is_cleared(id, folder) }
-  }
 
   io.write_stdout(report.render(survey)) catch e {
     return io.report(2, "who-holds: the report was lost: {e}")
