@@ -1,28 +1,46 @@
 # Notes
 
 ## Open questions
-- **Which name should a step give for a hold whose own name is deleted?** Such a hold counts as it
-  always did, yet a name that nobody holds gets no step. For now, a name that was deleted from the
-  folder gets its own step, marked "since deleted", even if the file has another name there. One
-  that was deleted outside shares the step of a name by which its application holds the file. So
-  "Close ./notes.md" can also mean closing what the application knows as shop-old/notes.md.
+- **Should a folder ever be free where the system hides processes from me?** With `hidepid`, one of
+  mine that forbids inspection isn't even listed. Rule 4 forbids "free" then, so for now only PIDs
+  without `--tree` can give it.
+- **May other users' short jobs keep a folder from being free?** One that ends before its user is
+  read may have been mine, and have left a child. Rule 10 then calls for another look, so if that
+  happens in all 50, the report says that processes kept starting.
 
 ## Rules that must always hold
 1. Every hold that's found is released by a step of my checklist.
 2. No step is redundant: if I skip any one of them, some hold remains.
 3. I'm never told to quit an application if leaving the folder or closing documents would do.
 4. The folder is never declared free if something holds it, or if any process, or any part of the
-   folder, couldn't be inspected.
+   folder, couldn't be inspected. That's of the processes that I asked about and didn't leave out.
+   Nor is it free if they couldn't all be found.
 5. A sibling folder with a similar name never counts. A hold by a name that's now in a sibling
    folder doesn't count, even if that name is a hard link of one of my files.
 6. Renaming a file or the folder doesn't hide a hold.
 7. The program only looks. It changes no file and signals none of my processes.
 8. Once I've closed each name that the checklist gives and taken its other steps, the folder is
    free.
+9. Every process that the last look finds was checked, has ended, or is named in the report as left
+   out or not inspected.
+10. With no PID given, a hold isn't missed because its holder started a child and ended during the
+    run.
 
 ## Other rules
-- Only the given PIDs are checked. Their ancestors are only read to name the application. A PID that
-  doesn't exist counts as not inspected.
+- With PIDs and no `--tree`, only those are checked, and `--except` has no effect. Ancestors are
+  only read to name the application, which may be a process that wasn't checked or was left out.
+- A given PID is checked in the same way with `--tree` as without, even if it's a zombie, a kernel
+  thread or the program itself. One that doesn't exist counts as not inspected.
+- "Me" is the program's effective user.
+- A found kernel thread holds nothing, and counts as checked. A found zombie has ended, and doesn't.
+- A found process that's exiting is given a second to end. After that it counts as not inspected.
+- A new process that gets the PID of an earlier one is another process, and is checked too.
+- Children that the program inherits, as after `tail -f log & exec who-holds .`, weren't started by
+  it. They're found, and aren't listed as its helpers.
+- A new process that's left out doesn't call for another look. One whose name stops matching is
+  checked after all.
+- `--except` takes a name with the report's escapes, and with or without the quotes that the report
+  may put around it. It also leaves out a process that may or may not be mine or a descendant.
 - Listening sockets, file watches and descriptors in transit don't count.
 - Every thread's descriptors are checked, however long that takes. Missing a hold is worse than
   waiting.
@@ -39,13 +57,17 @@
   the holder's root, and neither name is a mount point. If any of that can't be checked, it counts.
 - A step is for a whole application: helpers that hold a file by the same name share one step.
   A deleted file and its replacement are two files, so each has a step, though they read the same.
-- If a hold's name can't be tied to one in the folder, it's listed under a name by which its
-  application holds the file, or else under any of the file's names.
+- A name that was deleted from the folder gets its own step, marked "since deleted", even if the
+  file has another name there.
+- If a hold's name was deleted outside, or can't be tied to one in the folder, it's listed under a
+  name by which its application holds the file, or else under any of the file's names. So "Close
+  ./notes.md" can also mean closing what the application knows as shop-old/notes.md.
 - Descriptors 1 and 2 are redirected output only if they're open for writing.
-- Applications are listed in the order given, except that those that must quit come last.
+- With PIDs and no `--tree`, applications are listed in the order given, and otherwise by rising
+  PID. Either way, those that must quit come last.
 - A process that's given twice, or by the ID of one of its threads, counts once.
-- A zombie holds nothing. A process that's still exiting, or that vanishes while it's being checked,
-  counts as not inspected.
+- A zombie holds nothing. A given process that's still exiting, or that vanishes while it's being
+  checked, counts as not inspected.
 - Holds that were found in a process that couldn't be fully inspected still get their steps.
 - A process counts as not inspected if it maps a file whose path can't be checked from here, as in a
   container, and which has another device but the inode number of something in the folder.
