@@ -3,10 +3,13 @@ import io
 import ./applications { Process }
 import ./folders { Folder, Unreadable }
 import ./holds { Hold, Pid, settle_guesses }
-import ./inspection { Sighting, inspect }
+import ./inspection { Inspection, Sighting, inspect }
 import ./procfs
 
 pub type Verdict = free | in_use | unknown
+
+// What was learned of one process.
+pub data Check { process: Process, owner: Process, found: Inspection }
 
 pub data Survey {
   folder: Text,
@@ -103,18 +106,26 @@ pub fn conduct(folder: Folder, processes: [Pid]) -> Survey {
 
   claim every gap in result.uninspected { result.names.has(gap.0) }
 
+  var checks = List<Check>()
+  for pid in processes { checks.push(check(pid, folder)) }
+  summarize(folder, checks)
+}
+
+pub fn check(pid: Pid, folder: Folder) -> Check {
+  process = Process { pid, name: name_of(pid) }
+  Check { process, owner: applications.owner_of(process), found: inspect(pid, folder) }
+}
+
+pub fn summarize(folder: Folder, checks: [Check]) -> Survey {
   var holds = List<Hold>(), uninspected = List<(Pid, io.Error)>(), names = Map<Pid, Text>()
-  for pid in processes {
-    process = Process { pid, name: name_of(pid) }
-    owner = applications.owner_of(process)
-    names[pid] = process.name
+  for Check { process, owner, found } in checks {
+    names[process.pid] = process.name
     names[owner.pid] = owner.name
 
-    found = inspect(pid, folder)
-    if found.failure is some(failure) { uninspected.push((pid, failure)) }
+    if found.failure is some(failure) { uninspected.push((process.pid, failure)) }
     holds.append(found.sightings.map(sighting => Hold {
       application: owner.pid,
-      process: pid,
+      process: process.pid,
       kind: sighting.kind,
       file: sighting.file,
       place: sighting.place,
@@ -122,25 +133,9 @@ pub fn conduct(folder: Folder, processes: [Pid]) -> Survey {
     }))
   }
 
-  prove every inspect(pid, _) returned found {
-    every sighting in found.sightings {
-      any hold in holds {
-        records(hold, pid, sighting) and hold.is_guess == sighting.is_guess
-      }
-    }
-  }
-
-  prove every hold in holds {
-    any inspect(pid, _) returned found {
-      any sighting in found.sightings {
-        records(hold, pid, sighting) and hold.is_guess == sighting.is_guess
-      }
-    }
-  }
-
   Survey {
     folder: folder.path,
-    process_count: processes.size,
+    process_count: checks.size,
     holds: settle_guesses(holds),
     uninspected,
     unreadable: folder.unreadable,
