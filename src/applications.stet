@@ -6,6 +6,11 @@ import ./procfs
 
 pub data Process { pid: Pid, name: Text }
 
+pub fn Process.named(pid: Pid) -> Process {
+  stat = procfs.stat_of(pid) catch _ { return Process { pid, name: "unknown process" } }
+  Process { pid, name: stat.name }
+}
+
 data Relative {
   process: Process,
   program: Text?,

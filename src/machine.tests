@@ -3,6 +3,9 @@ import file_details
 import io
 import system { FakeDisk }
 
+pub const me = 1000
+pub const own_pid = 900
+
 pub fn disk() -> FakeDisk {
   var fake = FakeDisk.new()
   for name in ["notes.md", "data.db", "log", "server", "plugin.so", "src/cart.c"] {
@@ -11,6 +14,7 @@ pub fn disk() -> FakeDisk {
   }
 
   fake.write_file("/proc/self/mountinfo", mount_line("/"))
+  fake.write_file("/proc/self/status", "Name:\twho-holds\nTgid:\t{own_pid}\n")
   fake
 }
 
@@ -19,6 +23,9 @@ pub fn mount_line(point: Str) -> Text { "2 1 8:0 / {point} rw - ext4 /dev/sda rw
 pub data FakeProcess {
   pid: Int,
   name: Text = "editor",
+  user: Int = me,
+  effective_user: Int? = none,  // By default it's the real one.
+  started: Int = 0,
   thread_of: Int? = none,
   parent: Int = 1,
   process_group: Int? = none,  // By default it leads its own.
@@ -42,9 +49,10 @@ pub fn start(fake: FakeProcess) {
   if not io.exists("/bin/{fake.name}") { io.save("/bin/{fake.name}", "") }
 
   family = "{fake.parent} {fake.process_group else pid}"
-  details = "0 0 -1 {fake.flags} 0 0 0 0 0 0 0 0 20 0 {fake.thread_count}"
+  details = "0 0 -1 {fake.flags} 0 0 0 0 0 0 0 0 20 0 {fake.thread_count} 0 {fake.started}"
+  users = "{fake.user}\t{fake.effective_user else fake.user}\t{me}\t{me}"
   io.save("/proc/{pid}/stat", "{pid} ({fake.name}) {fake.state} {family} {details}\n")
-  io.save("/proc/{pid}/status", "Name:\tfake\nTgid:\t{process}\n")
+  io.save("/proc/{pid}/status", "Name:\tfake\nTgid:\t{process}\nUid:\t{users}\n")
   io.save("/proc/{pid}/cgroup", "0::{fake.control_group}\n")
   io.save("/proc/{pid}/mountinfo", mount_line("/"))
   if fake.state == "Z" { return io.save("/proc/{pid}/maps", "") }  // It has let go of everything.

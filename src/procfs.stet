@@ -9,12 +9,21 @@ import ./holds { FileId, Pid }
 pub type Life = running | exiting | ended
 
 // A process's or a thread's `stat` file.
-pub data Stat { name: Text, life: Life, parent: Pid?, process_group: Int, thread_count: Int }
+pub data Stat {
+  name: Text,
+  life: Life,
+  parent: Pid?,
+  process_group: Int,
+  thread_count: Int,
+  started: Int,  // In clock ticks. It tells apart the processes that have had one PID.
+  is_kernel_thread: Bool,
+}
 
 // A line of a `maps` file. Memory that no file backs has inode 0.
 pub data Mapping { file: FileId, is_executable: Bool, path: Text }
 
-const exiting_flag = 0x4  // PF_EXITING
+const exiting_flag = 0x4              // PF_EXITING
+const kernel_thread_flag = 0x20_0000  // PF_KTHREAD
 
 // The kernel's two parts of a device number.
 type Major = Int where 0 <= it < 1 << 12
@@ -28,6 +37,28 @@ pub fn Mapping.path_given(self, folder: Str) -> Text {
 }
 
 fn unescape(path: Str) -> Text { path.replace(`\012`, "\n") }
+
+pub fn processes() -> List<Pid> {
+  io.list_names("/proc").filter_map(name => Pid.of(try name.to_int()))
+}
+
+// This is the PID that /proc lists, even if it was mounted for another PID namespace.
+pub fn own_process() -> Pid {
+  path: Path = "/proc/self/status"
+  parse_process_id(read_text(path)) else fail io.error(path, :unsupported)
+}
+
+// In doubt this is false.
+pub fn is_gone(process: Pid) -> Bool {
+  not (io.exists("/proc/{process}") catch _ { true })
+}
+
+// Returns the real and the effective user. The owner of the files in /proc is no guide, since
+// that's root for a process that forbids inspection.
+pub fn users_of(process: Pid) -> (Int, Int) {
+  path: Path = "/proc/{process}/status"
+  parse_users(read_text(path)) else fail io.error(path, :unsupported)
+}
 
 pub fn threads_of(process: Pid) -> List<Pid> {
   path: Path = "/proc/{process}/task"
@@ -104,15 +135,19 @@ fn parse_stat(text: Str) -> Stat? {
   (_, after_pid) = text.cut('(')
   (name, after_name) = (try after_pid).cut_last(')')
   fields = (try after_name).words().list()
-  [state, parent, process_group, _, _, _, flags, ..] = fields else return none
-  is_exiting = ((try flags.to_int()) & exiting_flag) != 0
+  [state, parent, process_group, _, _, _, flag_digits, ..] = fields else return none
+  flags = try flag_digits.to_int()
+  is_exiting = (flags & exiting_flag) != 0
   thread_count = try fields.get(17)
+  started = try fields.get(19)
   Stat {
     name,
     life: if state is "Z" | "X" { :ended } else if is_exiting { :exiting } else { :running },
     parent: Pid.of(try parent.to_int()),
     process_group: try process_group.to_int(),
     thread_count: try thread_count.to_int(),
+    started: try started.to_int(),
+    is_kernel_thread: (flags & kernel_thread_flag) != 0,
   }
 }
 
@@ -121,6 +156,12 @@ fn parse_process_id(status: Str) -> Pid? {
   (_, rest) = status.cut_text("\nTgid:")
   digits = try (try rest).words().first()
   Pid.of(try digits.to_int())
+}
+
+fn parse_users(status: Str) -> (Int, Int)? {
+  (_, rest) = status.cut_text("\nUid:")
+  [real, effective, ..] = (try rest).cut('\n').0.words().list() else return none
+  (try real.to_int(), try effective.to_int())
 }
 
 // Reads a line such as "7f00-7f10 r-xp 00002000 fe:00 247766    /usr/lib/libz.so".

@@ -4,18 +4,29 @@ fn stat_line(name: Str, state: Str = "S", parent: Int = 7, flags: Int = 0x400000
 
 test "no name that a process chooses can confuse its stat" (name: Text) {
   tricky = "{name}) Z 1 (\n"
-  expect parse_stat(stat_line(tricky))
-    == Stat { name: tricky, life: :running, parent: 7, process_group: 40, thread_count: 3 }
+  expect parse_stat(stat_line(tricky)) == Stat {
+    name: tricky,
+    life: :running,
+    parent: 7,
+    process_group: 40,
+    thread_count: 3,
+    started: 62806,
+    is_kernel_thread: false,
+  }
 }
 
 expect parse_stat(stat_line("cc", state: "Z"))?.life == :ended
 expect parse_stat(stat_line("cc", flags: 0x400044))?.life == :exiting
+expect parse_stat(stat_line("kworker/0:1", flags: 0x4208060))?.is_kernel_thread == true
 expect parse_stat(stat_line("init", parent: 0)) is some(Stat { parent: none, .. })
 expect parse_stat("42 (cc) S 7 40") is none
 expect parse_stat("") is none
 
 expect parse_process_id("Name:\tTgid: 9\nTgid:\t42\nPid:\t43\n") == 42
 expect parse_process_id("Name:\tcc\n") is none
+
+expect parse_users("Name:\tUid: 9 9\nUid:\t1000\t0\t1\t2\nGid:\t3\t3\t3\t3\n") == (1000, 0)
+expect parse_users("Name:\tcc\nUid:\t1000\n3\n") is none
 
 test "a mapping's path keeps its spaces and line breaks" {
   expect parse_mapping(`7f00-7f10 r-xp 00002000 fe:00 247766     /my  shop/a\012b.so `) == Mapping {

@@ -112,7 +112,7 @@ pub fn conduct(folder: Folder, processes: [Pid]) -> Survey {
 }
 
 pub fn check(pid: Pid, folder: Folder) -> Check {
-  process = Process { pid, name: name_of(pid) }
+  process = Process.named(pid)
   Check { process, owner: applications.owner_of(process), found: inspect(pid, folder) }
 }
 
@@ -148,9 +148,4 @@ spec fn records(hold: Hold, process: Pid, sighting: Sighting) -> Bool {
     and hold.kind == sighting.kind
     and hold.file == sighting.file
     and (hold.place == sighting.place or sighting.is_guess)
-}
-
-fn name_of(pid: Pid) -> Text {
-  stat = procfs.stat_of(pid) catch _ { return "unknown process" }
-  stat.name
 }
