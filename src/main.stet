@@ -1,23 +1,26 @@
-// who-holds FOLDER PID...
+// who-holds FOLDER [PID...]
 import cli
 import io
 import ./folders { Folder }
 import ./holds { Pid }
 import ./inspection
 import ./report
-import ./surveys { Verdict }
+import ./searches
+import ./surveys { Survey, Verdict }
 import ./procfs
 
-// Explains why the given processes still use a folder, and lists the gentlest steps that free it.
+// who-holds FOLDER                checks all of your processes, or everyone's if you're root.
+// who-holds FOLDER PID...         checks just the given processes.
+// Explains why they still use the folder, and lists the gentlest steps that free it.
 // Exits with 0 if it's free, 1 if it's in use, 2 for a mistake, and 3 if it can't tell.
 data Options {
-  folder: cli.File,  // the folder to be retired
-  processes: Pids,   // the processes to check
+  folder: cli.File,      // the folder to be retired
+  processes: List<Pid>,  // the processes to check
 }
 
-type Pids = List<Pid> where it.size > 0
-
 Options is cli.Cli { folder as "FOLDER", processes as "PID" }
+
+fn Options.asks_for_search(self) -> Bool { @processes.is_empty() }
 
 // The program only looks. package.stet limits what run_readlink may run.
 claim never uses files except [files.read, procfs.run_readlink]
@@ -49,7 +52,7 @@ spec fn is_cleared(id: Pid, folder: Folder) -> Bool {
 
 fn main() -> u8 {
   // A script may delete the folder on exit code 0.
-  claim every surveys.conduct(_, _) returned survey {
+  claim every survey_for(_, _) returned survey {
     if result == 0 { survey.verdict() is :free }
   }
 
@@ -59,25 +62,25 @@ fn main() -> u8 {
       or any cli.read<Options>(_, _, _, _, _) returned given { is_shown_free(given) }
   }
 
-  // No folder or process is looked at unless it was given.
+  // No folder is looked at unless it was given, nor any process unless there's a search.
   claim before Folder.scan(path) {
     any cli.read<Options>(_, _, _, _, _) returned given { path == given.folder.path() }
   }
 
   claim before inspection.inspect(pid, _) {
     any cli.read<Options>(_, _, _, _, _) returned given {
-      any id in given.processes { surveys.stands_for(id, pid) }
+      given.asks_for_search() or any id in given.processes { surveys.stands_for(id, pid) }
     }
   }
 
   // If the folder can be opened there's a survey, and its report is written, once.
   claim if Folder.scan returned _ { io.write_stdout.calls.size == 1 }
   claim before io.write_stdout(text) {
-    last surveys.conduct returned survey and text == report.render(survey).bytes
+    last survey_for returned survey and text == report.render(survey).bytes
   }
 
   // The exit code gives the verdict, unless the report was lost.
-  claim every surveys.conduct(_, _) returned survey {
+  claim every survey_for(_, _) returned survey {
     result
       == if io.write_stdout failed _ {
         2
@@ -92,11 +95,16 @@ fn main() -> u8 {
 
   options = cli.read<Options>("who-holds") catch e { return cli.report(e) }
   folder = Folder.scan(options.folder.path()) catch e { return io.report(2, "who-holds: {e}") }
-  survey = surveys.conduct(folder, surveys.distinct_processes(options.processes))
+  survey = survey_for(options, folder)
 
   io.write_stdout(report.render(survey)) catch e {
     return io.report(2, "who-holds: the report was lost: {e}")
   }
 
   exit_code(survey.verdict())
+}
+
+fn survey_for(options: Options, folder: Folder) -> Survey {
+  if options.asks_for_search() { return searches.conduct(folder) }
+  surveys.conduct(folder, surveys.distinct_processes(options.processes))
 }

@@ -1,11 +1,19 @@
 // These tests run the real main on a simulated machine.
 import file_details
-import server/scenarios { CommandResult, run_command, write_file }
-import ./machine { FakeProcess, start }
+import unix
+import server/scenarios { CommandResult, main_host, run_command, write_file }
+import ./machine { FakeProcess, me, start }
 
-fn with_shop(scene: fn()) {
-  scenarios.run(main, autostart: false, () => {
-    for path, _ in machine.disk().files { write_file(path, "") }
+fn main_as(user: Int) -> u8 {
+  with unix.Process = unix.FakeProcess { own_user: user } { main() }
+}
+
+fn with_shop(scene: fn()) { with_shop_as(me, scene) }
+
+// Here readlink always fails, as it does for a link that may not be read.
+fn with_shop_as(user: Int, scene: fn()) {
+  scenarios.run(() => main_as(user), autostart: false, other_programs: _ => 1, () => {
+    for path, contents in machine.disk().files { write_file(path, contents) }
     scene()
   })
 }
@@ -105,9 +113,141 @@ test "a name can't forge a line of the report" with scenarios {
 
 test "a mistake on the command line gives no verdict" with scenarios {
   with_shop(() => {
-    for arguments in ["", "/shop", "/shop 0", "/shop vim", "/nowhere 10", "/shop/log 10"] {
+    for arguments in ["", "/nowhere", "/shop 0", "/shop vim", "/nowhere 10", "/shop/log 10"] {
       result = run_command(arguments)
       expect result.exit_code == 2 and result.stdout.is_empty() and not result.stderr.is_empty()
     }
+  })
+}
+
+const other_users = "Other users' processes weren't checked."
+const bash = FakeProcess { pid: 200, name: "bash" }
+const vim = FakeProcess { pid: 300, name: "vim", descriptors: [(3, "/shop/notes.md")] }
+
+fn start_two_users() {
+  write_file("/shop/app.log", "")
+  start(bash)
+  start(vim)
+  start(FakeProcess { pid: 250, name: "tail", user: 1001, descriptors: [(3, "/shop/app.log")] })
+}
+
+test "with no PID, just my processes are checked" with scenarios {
+  with_shop(() => {
+    start_two_users()
+    stdout = """
+      /shop is in use.
+
+      vim (pid 300)
+        [ ] Close ./notes.md
+            - it has ./notes.md open
+
+      If an application has no way to leave or to close a file, quit it instead.
+
+      Other users' processes weren't checked.
+
+      """
+    expect run_command("/shop") == CommandResult { exit_code: 1, stdout }
+    expect run_command("/shop-old") == CommandResult {
+      stdout: "/shop-old is free of the 2 processes checked.\n\n{other_users}\n",
+    }
+  })
+}
+
+test "root checks everyone's" with scenarios {
+  with_shop_as(0, () => {
+    start_two_users()
+    stdout = """
+      /shop is in use.
+
+      tail (pid 250)
+        [ ] Close ./app.log
+            - it has ./app.log open
+
+      vim (pid 300)
+        [ ] Close ./notes.md
+            - it has ./notes.md open
+
+      If an application has no way to leave or to close a file, quit it instead.
+
+      """
+    expect run_command("/shop") == CommandResult { exit_code: 1, stdout }
+  })
+}
+
+test "a kernel thread holds nothing" with scenarios {
+  with_shop_as(0, () => {
+    start(FakeProcess { pid: 2, user: 0, flags: 0x20_0000, working_folder: "/shop" })
+    expect run_command("/shop")
+      == CommandResult { stdout: "/shop is free of the 1 process checked.\n" }
+  })
+}
+
+test "found applications are listed by rising PID, with the quitting last" with scenarios {
+  with_shop(() => {
+    start(FakeProcess { pid: 5, executable: "/shop/server" })
+    start(FakeProcess { pid: 100 })
+    start(FakeProcess { pid: 7, parent: 100, process_group: 100, working_folder: "/shop" })
+    start(FakeProcess { pid: 20, working_folder: "/shop" })
+    lines = run_command("/shop").stdout.lines().map(line => Text(line))
+    expect lines.filter(line => line.starts_with("editor"))
+      == ["editor (pid 20)", "editor (pid 100)", "editor (pid 5)"]
+  })
+}
+
+// As on Linux, its details are root's files, and only its stat and status can be read.
+fn start_agent() {
+  start(FakeProcess { pid: 210, name: "ssh-agent" })
+  main_host().edit_disk(disk => {
+    disk.denied = ["exe", "cwd", "root", "maps", "fd"].map(name => "/proc/210/{name}")
+  })
+}
+
+test "a process of mine that forbids inspection keeps the folder from being free" with scenarios {
+  with_shop(() => {
+    start(bash)
+    start_agent()
+    stdout = """
+      /shop may still be in use.
+
+      These couldn't be fully inspected, so holds may have been missed:
+        ssh-agent (pid 210): /proc/210/fd: access is denied
+
+      Other users' processes weren't checked.
+
+      """
+    expect run_command("/shop") == CommandResult { exit_code: 3, stdout }
+  })
+}
+
+test "so does one that may be mine, and holds still get their steps" with scenarios {
+  with_shop(() => {
+    start(bash)
+    file_details.chmod("/proc/200/status", 0)
+    doubt =
+      "\n  bash (pid 200): can't tell whether it's yours: /proc/200/status: access is denied\n"
+    alone = run_command("/shop")
+    expect alone.exit_code == 3 and alone.stdout.contains(doubt)
+
+    start(vim)
+    held = run_command("/shop")
+    expect held.exit_code == 1 and held.stdout.contains(doubt)
+    expect held.stdout.contains("\nvim (pid 300)\n  [ ] Close ./notes.md\n")
+  })
+}
+
+test "so does a list of processes that can't be read" with scenarios {
+  with_shop(() => {
+    start(bash)
+    file_details.chmod("/proc", 0o100)
+    stdout = """
+      /shop may still be in use.
+
+      These couldn't be fully inspected, so holds may have been missed:
+        the processes couldn't be listed: /proc: access is denied
+
+      Other users' processes weren't checked.
+
+      """
+    expect run_command("/shop") == CommandResult { exit_code: 3, stdout }
   })
 }

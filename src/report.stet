@@ -3,10 +3,11 @@ import codec
 import io
 import printf
 import system
+import ./applications { Process }
 import ./checklist { Step }
 import ./folders { Unreadable }
 import ./holds { Hold, Pid, Place }
-import ./surveys { Survey }
+import ./surveys { Doubt, Scope, Survey }
 
 // What a line of the report says, before it's put into words.
 type Line =
@@ -19,6 +20,8 @@ type Line =
   | gaps_heading
   | uninspected(Pid, io.Error)
   | unreadable(Unreadable)
+  | doubt(Doubt)
+  | other_users
 
 pub fn render(survey: Survey) -> Text {
   // The text is the outline's lines, all of them and in order.
@@ -67,10 +70,13 @@ fn outline(survey: Survey) -> List<Line> {
   claim every hold in survey.holds { result.has(:reason(hold)) }
   claim every gap in survey.uninspected { result.has(:uninspected(gap.0, gap.1)) }
   claim every part in survey.unreadable { result.has(:unreadable(part)) }
+  claim every doubt in survey.doubts { result.has(:doubt(doubt)) }
+  claim if survey.scope is :mine { result.has(:other_users) }
 
   var lines: List<Line> = [:headline]
   lines.append(checklist_lines(checklist.plan(survey.holds)))
   if not survey.is_complete() { lines.append(gap_lines(survey)) }
+  if survey.scope is :mine { lines.append([:blank, :other_users]) }
   lines
 }
 
@@ -163,12 +169,14 @@ fn section(application: Pid, items: [MapEntry<Step, List<Hold>>]) -> List<Line> 
 fn gap_lines(survey: Survey) -> List<Line> {
   claim every gap in survey.uninspected { result.has(:uninspected(gap.0, gap.1)) }
   claim every part in survey.unreadable { result.has(:unreadable(part)) }
+  claim every doubt in survey.doubts { result.has(:doubt(doubt)) }
   claim every line in result { application_of(line) is none }
   claim every step: Step { times_listed(result, step) == 0 }
 
   var lines: List<Line> = [:blank, :gaps_heading]
   for (pid, failure) in survey.uninspected { lines.push(:uninspected(pid, failure)) }
   for part in survey.unreadable { lines.push(:unreadable(part)) }
+  for doubt in survey.doubts { lines.push(:doubt(doubt)) }
   lines
 }
 
@@ -204,14 +212,35 @@ fn wording(survey: Survey, line: Line) -> Text {
       failure = io.Error { path: "./{printable(part.path)}", reason: part.reason }
       "  {failure.unquoted()}"
     }
+    :doubt(doubt) => "  {explanation(doubt, survey.scope)}"
+    :other_users => "Other users' processes weren't checked."
+  }
+}
+
+fn explanation(doubt: Doubt, scope: Scope) -> Text {
+  match doubt {
+    :unlisted(failure) => "the processes couldn't be listed: {failure.unquoted()}"
+    :undecided(process, failure) => {
+      question = match scope {
+        :mine => "can't tell whether it's yours: "
+        :given | :everyone => ""
+      }
+
+      "{label_of(process)}: {question}{failure.unquoted()}"
+    }
   }
 }
 
 fn headline(survey: Survey) -> Text {
   folder = printable(survey.folder)
-  given = survey.process_count.with_noun("given process", "given processes")
+  processes = if survey.scope is :given {
+    survey.process_count.with_noun("given process", "given processes")
+  } else {
+    survey.process_count.with_noun("process checked", "processes checked")
+  }
+
   match survey.verdict() {
-    :free => "{folder} is free of the {given}."
+    :free => "{folder} is free of the {processes}."
     :in_use => "{folder} is in use."
     :unknown => "{folder} may still be in use."
   }
@@ -250,12 +279,19 @@ fn remark(place: Place) -> Text {
 }
 
 fn label(survey: Survey, pid: Pid) -> Text {
-  name = printable(survey.names.get(pid) else panic("a survey names each of its processes"))
+  name = survey.names.get(pid) else panic("a survey names each of its processes")
+  label_of(Process { pid, name })
+}
+
+fn label_of(process: Process) -> Text { "{shown_name(process)} (pid {process.pid})" }
+
+fn shown_name(process: Process) -> Text {
+  name = printable(process.name)
 
   // A label can begin a line, where it mustn't pass for an indent or a checkbox.
   // Outside ASCII, many characters look like a space.
   is_plain = name.bytes.first() is some(first) and first is '!'..='~' and first != '['
-  if is_plain { "{name} (pid {pid})" } else { "\"{name}\" (pid {pid})" }
+  if is_plain { name } else { "\"{name}\"" }
 }
 
 // Anyone can name a file or a process, and mustn't be able to forge a line of the report by that.

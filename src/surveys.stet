@@ -8,19 +8,29 @@ import ./procfs
 
 pub type Verdict = free | in_use | unknown
 
+// Which processes a survey is about.
+pub type Scope = given | mine | everyone
+
+// Why a process that should have been checked may not have been found.
+pub type Doubt = unlisted(io.Error) | undecided(Process, io.Error)
+
 // What was learned of one process.
 pub data Check { process: Process, owner: Process, found: Inspection }
 
 pub data Survey {
   folder: Text,
+  scope: Scope = :given,
   process_count: Int,
   holds: List<Hold> = [],
   uninspected: List<(Pid, io.Error)> = [],
   unreadable: List<Unreadable> = [],
   names: Map<Pid, Text> = Map(),  // Of each process above, and of its application.
+  doubts: List<Doubt> = [],
 }
 
-pub fn Survey.is_complete(self) -> Bool { @uninspected.is_empty() and @unreadable.is_empty() }
+pub fn Survey.is_complete(self) -> Bool {
+  @uninspected.is_empty() and @unreadable.is_empty() and @doubts.is_empty()
+}
 
 pub fn Survey.verdict(self) -> Verdict {
   if not @holds.is_empty() { :in_use } else if @is_complete() { :free } else { :unknown }
