@@ -83,9 +83,7 @@ fn Search.check_process(edit self, process: Pid) {
   }
 
   if has_checked_a_thread { return }
-  stat = procfs.stat_of(process)
-  is_zombie = stat.life is :ended and stat.thread_count <= 1
-  if not is_zombie { fail io.error("/proc/{process}/task", :changed) }
+  if not procfs.stat_of(process).is_zombie() { fail io.error("/proc/{process}/task", :changed) }
 }
 
 fn is_running(thread: Pid) -> Bool {

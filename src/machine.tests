@@ -66,6 +66,52 @@ pub fn start(fake: FakeProcess) {
   for (descriptor, path) in fake.descriptors { link("/proc/{pid}/fd/{descriptor}", path) }
 }
 
+pub type Change = starts(FakeProcess) | ends(Int) | becomes(FakeProcess)
+
+fn Change.happen(self) {
+  match self {
+    :starts(fake) => start(fake)
+    :ends(pid) => io.remove_tree("/proc/{pid}")
+    :becomes(fake) => {
+      io.remove_tree("/proc/{fake.pid}")
+      start(fake)
+    }
+  }
+}
+
+// The changes happen just after this path is read or listed, or any path if it's none.
+pub data Cue { path: Text? = none, skipped: Int = 0, changes: List<Change> }
+
+// Changes the machine while the program runs. Each cue waits for the one before it.
+pub data Timeline { cues: List<Cue> }
+
+fn Timeline.advance(edit self, at: system.At) {
+  :path(path) = at else return
+  edit cue = @cues.get(0) else return
+  if cue.path is some(awaited) and awaited != path.display() { return }
+  cue.skipped -= 1
+  if cue.skipped >= 0 { return }
+  for change in @cues.remove(0).changes {
+    change.happen() catch e { panic("the machine couldn't be changed: {e}") }
+  }
+}
+
+pub Timeline is Fs {
+  fn read(edit self, at: system.At, max_bytes: Int) -> Fs.read {
+    answer = Fs.read(at, max_bytes)
+    @advance(at)
+    answer
+  }
+
+  fn list(edit self, at: system.At) -> Fs.list {
+    answer = Fs.list(at)
+    @advance(at)
+    answer
+  }
+
+  forward begin, write, list_with_stat, stat_path, prefetch, mkdir, mkdir_above, rename, remove
+}
+
 // As on Btrfs, the device isn't the one in the file's metadata.
 fn mapping_line(permissions: Str, path: Str) -> Text {
   metadata = file_details.metadata(system.any_path(path), true) else panic("a mapped file exists")

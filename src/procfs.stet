@@ -19,6 +19,9 @@ pub data Stat {
   is_kernel_thread: Bool,
 }
 
+// A process's first thread can end while others go on.
+pub fn Stat.is_zombie(self) -> Bool { @life is :ended and @thread_count <= 1 }
+
 // A line of a `maps` file. Memory that no file backs has inode 0.
 pub data Mapping { file: FileId, is_executable: Bool, path: Text }
 

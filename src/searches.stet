@@ -1,14 +1,16 @@
 // Has the processes found, and checks them.
+import tasks
 import unix
 import ./applications { Process }
 import ./folders { Folder }
 import ./holds { Pid }
 import ./inspection { Inspection }
 import ./looks { Target }
-import ./procfs { Stat }
+import ./procfs { Life, Stat }
 import ./surveys { Check, Doubt, Scope, Survey }
 
 const root_user = 0
+const time_to_exit = 1s
 
 type Search { folder: read Folder, checks: List<Check> = [] }
 
@@ -31,12 +33,39 @@ fn scope_of(target: Target) -> Scope {
 // Returns the reasons why a process may have been missed.
 fn Search.run(edit self, target: Target) -> List<Doubt> {
   look = looks.look(target)
-  for pid, stat in look.found { @checks.push(check_found(pid, stat, @folder)) }
+  for pid, stat in look.found { @visit(pid, stat) }
   look.undecided.map(((process, failure)) => Doubt.undecided(process, failure))
+}
+
+fn Search.visit(edit self, pid: Pid, stat: Stat) {
+  check = check_found(pid, stat, @folder)
+
+  // An exiting process can't be inspected, and may still hold files, but seldom for long.
+  patience = if check.found.failure is none { 0s } else { time_to_exit }
+  if not ends_within(patience, pid, stat.started) { @checks.push(check) }
 }
 
 fn check_found(pid: Pid, stat: Stat, folder: Folder) -> Check {
   if not stat.is_kernel_thread { return surveys.check(pid, folder) }
   process = Process { pid, name: stat.name }
   Check { process, owner: process, found: Inspection { sightings: [], failure: none } }
+}
+
+// Only waits for a process that's exiting. In doubt this is false.
+fn ends_within(patience: Duration, pid: Pid, started: Int) -> Bool {
+  deadline = Clock.monotonic() + patience
+  loop {
+    life = life_of(pid, started)
+    if life is not :exiting { return life is :ended }
+    if Clock.monotonic() >= deadline or tasks.sleep(100us) is not :woke { return false }
+  }
+}
+
+fn life_of(pid: Pid, started: Int) -> Life {
+  stat = procfs.stat_of(pid) catch _ {
+    return if procfs.is_gone(pid) { :ended } else { :running }
+  }
+
+  if stat.started != started or stat.is_zombie() { return :ended }
+  if stat.life is :running { :running } else { :exiting }
 }
