@@ -10,6 +10,8 @@ pub data Look {
   found: Map<Pid, Stat> = Map(),
   // These are still there, but there's no telling whether they should be checked.
   undecided: List<(Process, io.Error)> = [],
+  // A process may have started a child and ended during this look, so that neither was found.
+  may_have_missed_one: Bool = false,
 }
 
 // Fails if the processes can't be listed.
@@ -17,11 +19,17 @@ pub fn look(target: Target) -> Look {
   // The program's runs of readlink are over by now, so it's the only process to set aside.
   own = procfs.own_process()
   var seen = Look {}
-  for pid in procfs.processes().filter(pid => pid != own) {
+
+  // The newest processes are the likeliest to end, so they're read first.
+  for pid in procfs.processes().filter(pid => pid != own).sorted_by(pid => -pid) {
     {
       if target.includes(pid) { seen.found[pid] = procfs.stat_of(pid) }
     } catch e {
-      if not procfs.is_gone(pid) { seen.undecided.push((Process.named(pid), e)) }
+      if procfs.is_gone(pid) {
+        seen.may_have_missed_one = true
+      } else {
+        seen.undecided.push((Process.named(pid), e))
+      }
     }
   }
 

@@ -29,9 +29,10 @@ test "a process whose user can't be read may be mine" {
     == [(Process { pid: 10, name: "editor" }, :denied)]
 }
 
-test "a process that's gone when it's read leaves no doubt about it" {
+test "a process that's gone when it's read is in no doubt, but may have left a child" {
   Fs.list.answer_next(:ok(["10", "self"]))
-  expect look(each(:everyone, :user(me))).undecided == []
+  seen = look(each(:everyone, :user(me)))
+  expect seen.undecided == [] and seen.may_have_missed_one
 }
 
 test "an empty /proc isn't taken for a machine with no processes" {

@@ -66,12 +66,13 @@ pub fn start(fake: FakeProcess) {
   for (descriptor, path) in fake.descriptors { link("/proc/{pid}/fd/{descriptor}", path) }
 }
 
-pub type Change = starts(FakeProcess) | ends(Int) | becomes(FakeProcess)
+pub type Change = starts(FakeProcess) | ends(Int) | becomes(FakeProcess) | loses(Text)
 
 fn Change.happen(self) {
   match self {
     :starts(fake) => start(fake)
     :ends(pid) => io.remove_tree("/proc/{pid}")
+    :loses(path) => io.remove_tree(system.any_path(path))
     :becomes(fake) => {
       io.remove_tree("/proc/{fake.pid}")
       start(fake)

@@ -220,6 +220,7 @@ fn wording(survey: Survey, line: Line) -> Text {
 fn explanation(doubt: Doubt, scope: Scope) -> Text {
   match doubt {
     :unlisted(failure) => "the processes couldn't be listed: {failure.unquoted()}"
+    :kept_starting => "processes kept starting, so the newest weren't checked"
     :undecided(process, failure) => {
       question = match scope {
         :mine => "can't tell whether it's yours: "

@@ -5,14 +5,19 @@ import ./applications { Process }
 import ./folders { Folder }
 import ./holds { Pid }
 import ./inspection { Inspection }
-import ./looks { Target }
+import ./looks { Look, Target }
 import ./procfs { Life, Stat }
 import ./surveys { Check, Doubt, Scope, Survey }
 
 const root_user = 0
+const max_looks = 50
 const time_to_exit = 1s
 
-type Search { folder: read Folder, checks: List<Check> = [] }
+type Search {
+  folder: read Folder,
+  checks: List<Check> = [],
+  visited: Set<(Pid, Int)> = Set(),  // With each one's start, since a PID can be used again.
+}
 
 pub fn conduct(folder: Folder) -> Survey {
   user = unix.Process.user()
@@ -32,12 +37,36 @@ fn scope_of(target: Target) -> Scope {
 
 // Returns the reasons why a process may have been missed.
 fn Search.run(edit self, target: Target) -> List<Doubt> {
-  look = looks.look(target)
-  for pid, stat in look.found { @visit(pid, stat) }
-  look.undecided.map(((process, failure)) => Doubt.undecided(process, failure))
+  var look_count = 0
+  loop {
+    look = looks.look(target)
+    look_count += 1
+    has_found_new = @visit_new(look)
+    is_settled = not has_found_new and not look.may_have_missed_one
+    if is_settled { return doubts_of(look) }
+    if look_count == max_looks { return doubts_of(look) + [Doubt.kept_starting] }
+  }
+}
+
+fn doubts_of(look: Look) -> List<Doubt> {
+  undecided = look.undecided.sorted_by(((process, _)) => process.pid)
+  undecided.map(((process, failure)) => Doubt.undecided(process, failure))
+}
+
+// Returns whether there were any. One that has since ended counts, as it may have left a child.
+fn Search.visit_new(edit self, look: Look) -> Bool {
+  var has_found_new = false
+  for pid, stat in look.found {
+    if @visited.has((pid, stat.started)) { continue }
+    @visit(pid, stat)
+    has_found_new = true
+  }
+
+  has_found_new
 }
 
 fn Search.visit(edit self, pid: Pid, stat: Stat) {
+  @visited.add((pid, stat.started))
   check = check_found(pid, stat, @folder)
 
   // An exiting process can't be inspected, and may still hold files, but seldom for long.

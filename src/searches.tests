@@ -1,5 +1,6 @@
 import exec { FakeExec, FakeStreams, Scripts }
 import ./machine { Change, Cue, FakeProcess, Timeline, me, start }
+import ./report
 
 with Fs, Disk, FileInfo, FileControl = machine.disk()
 with Exec, Scripts = FakeExec.new(), Net = FakeStreams.new()
@@ -58,7 +59,7 @@ test "an exiting process is waited for, but blocks the folder if it stays" {
 test "a process whose first thread has ended is still checked" {
   start(FakeProcess { ..worker, state: "Z", thread_count: 2 })
   start(FakeProcess { ..second_thread, descriptors: worker.descriptors })
-  expect survey_after([]).holds.map(hold => hold.process) == [300]
+  expect survey_after([]).holders() == [300]
 }
 
 test "whichever call fails, a holder of mine isn't overlooked" {
@@ -76,4 +77,116 @@ test "whichever call fails, a holder of mine isn't overlooked" {
   }
 
   expect position > 40
+}
+
+fn Survey.holders(self) -> List<Int> { @holds.map(hold => hold.process) }
+
+// The worker with this PID starts the next, and ends.
+fn handover(pid: Int, ending: Change? = none) -> List<Change> {
+  [:starts(FakeProcess { ..worker, pid: pid + 1 }), ending else :ends(pid)]
+}
+
+test "whenever a holder starts a child and ends, the hold is found" {
+  start(bash)
+  start(worker)
+  skipped = each(0..=45)
+  (survey, has_happened) = survey_during([Cue { skipped, changes: handover(300, each_ending()) }])
+  expect survey.is_complete() and survey.verdict() == :in_use
+  if skipped == 45 { expect not has_happened }  // Every moment has had its turn.
+}
+
+test "nor is it missed if the child does the same, at any moment" {
+  start(bash)
+  start(worker)
+  first = Cue { skipped: each(0..=16), changes: handover(300) }
+  (survey, _) = survey_during([first, Cue { skipped: each(0..=20), changes: handover(301) }])
+  expect survey.verdict() == :in_use
+}
+
+test "a holder that's always a step ahead never leaves the folder free" {
+  start(worker)
+  cues = List.filled_by(50, n => Cue { path: "/proc", changes: handover(300 + n) })
+  expect survey_after(cues).doubts == [:kept_starting]
+}
+
+test "a new process with the PID of one that was found is checked too" {
+  start(FakeProcess { pid: 300 })
+  changes: List<Change> = [:becomes(FakeProcess { ..worker, started: 7 })]
+  survey = survey_after([Cue { path: "/proc/300/{each("stat", "fd")}", changes }])
+  expect survey.holders() == [300] and survey.process_count == 1
+}
+
+test "a process that becomes mine during the run is checked" {
+  start(bash)
+  start(FakeProcess { ..worker, user: 0 })
+  expect survey_after([Cue { path: "/proc/200/fd", changes: [:becomes(worker)] }]).holders()
+    == [300]
+}
+
+test "the 50th look is the last, and what it finds is checked" {
+  start(bash)
+  arrivals = each(48, 49, 60)  // Each comes just after a look, so the next one finds it.
+  (survey, _) = survey_during(List.filled_by(arrivals, n => Cue {
+    path: "/proc",
+    changes: [:starts(FakeProcess { pid: 1000 + n })],
+  }))
+
+  expect survey.process_count == min(1 + arrivals, 50)
+  expect survey.doubts == if arrivals == 48 { [] } else { [:kept_starting] }
+}
+
+test "other users' new processes don't call for another look" {
+  start(bash)
+  (survey, has_reached_all) = survey_during(List.filled_by(5, n => Cue {
+    path: "/proc",
+    changes: [:starts(FakeProcess { ..worker, pid: 1000 + n, user: 1001 })],
+  }))
+
+  expect survey.verdict() == :free and not has_reached_all
+}
+
+test "if a later look fails, the holds that were found are kept" {
+  start(worker)
+  survey = survey_after([Cue { path: "/proc/300/fd", changes: [:loses("/proc/self")] }])
+  expect survey.holders() == [300] and survey.doubts is [:unlisted(_)]
+}
+
+fn Survey.steps(self) -> List<Text> {
+  text = report.render(self)
+  text.lines().filter_map(line => line.strip_prefix("  [ ] ")).map(step => Text(step))
+}
+
+// The changes come when an idle worker has been found, and before it's checked.
+fn survey_with_worker(changes: [Change]) -> Survey {
+  start(bash)
+  start(FakeProcess { pid: 300, name: "worker" })
+  survey_after([Cue { path: "/proc/300/stat", changes }])
+}
+
+test "a worker that ends after it's found leaves the folder free of the rest" {
+  expect report.render(survey_with_worker([:ends(300)]))
+    == "/shop is free of the 1 process checked.\n\nOther users' processes weren't checked.\n"
+}
+
+test "a child that it starts just before has the one step" {
+  survey = survey_with_worker(handover(300))
+  expect survey.verdict() == :in_use and survey.steps() == ["Close ./notes.md"]
+  expect report.render(survey).contains("\nworker (pid 301)\n")
+}
+
+test "if every look finds a new process, the report says that they kept starting" {
+  start(bash)
+  is_held = each(false, true)
+  if is_held { start(FakeProcess { ..worker, name: "vim" }) }
+  cues = List.filled_by(60, n => Cue {
+    path: "/proc",
+    changes: [:starts(FakeProcess { pid: 1000 + n })],
+  })
+
+  (survey, _) = survey_during(cues)
+  expect survey.verdict() == if is_held { :in_use } else { :unknown }
+  expect survey.steps() == if is_held { ["Close ./notes.md"] } else { [] }
+  expect report.render(survey)
+    .contains("\n  processes kept starting, so the newest weren't checked\n")
+  expect not procfs.is_gone(1049) and procfs.is_gone(1050)  // There were 50 looks.
 }
