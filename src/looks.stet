@@ -4,40 +4,105 @@ import ./applications { Process }
 import ./holds { Pid }
 import ./procfs { Stat }
 
-pub type Target = everyone | user(Int)
+// The given processes, each with its start if that could be read.
+pub type Given = Map<Pid, Int?>
+
+pub type Target = everyone | user(Int) | descendants_of(Given)
 
 pub data Look {
   found: Map<Pid, Stat> = Map(),
   // These are still there, but there's no telling whether they should be checked.
   undecided: List<(Process, io.Error)> = [],
-  // A process may have started a child and ended during this look, so that neither was found.
+  // A process ended during this look, in a way that may have hidden its child.
   may_have_missed_one: Bool = false,
 }
 
+// What could be read of the listed processes.
+data Readings {
+  stats: Map<Pid, Stat> = Map(),
+  failures: Map<Pid, io.Error> = Map(),
+  gone: Set<Pid> = Set(),
+}
+
+// An orphan's line leads to a process that has just ended, so it may have been adopted since.
+type Kinship = given | descendant | stranger | orphan | unknown(io.Error)
+
 // Fails if the processes can't be listed.
 pub fn look(target: Target) -> Look {
-  // The program's runs of readlink are over by now, so it's the only process to set aside.
   own = procfs.own_process()
-  var seen = Look {}
+  readings = read_each(procfs.processes(), target)
+  var seen = if target is :descendants_of(given) { readings.family(given) } else { readings.all() }
+
+  // The program's runs of readlink are over by now, so it's the only process to set aside.
+  seen.found.retain((pid, _) => pid != own)
+  seen.undecided.retain(((process, _)) => process.pid != own)
+  seen
+}
+
+fn read_each(pids: [Pid], target: Target) -> Readings {
+  var readings = Readings {}
 
   // The newest processes are the likeliest to end, so they're read first.
-  for pid in procfs.processes().filter(pid => pid != own).sorted_by(pid => -pid) {
+  for pid in pids.sorted_by(pid => -pid) {
     {
-      if target.includes(pid) { seen.found[pid] = procfs.stat_of(pid) }
+      if not target.rules_out(pid) { readings.stats[pid] = procfs.stat_of(pid) }
     } catch e {
-      if procfs.is_gone(pid) {
-        seen.may_have_missed_one = true
-      } else {
-        seen.undecided.push((Process.named(pid), e))
-      }
+      if procfs.is_gone(pid) { readings.gone.add(pid) } else { readings.failures[pid] = e }
     }
+  }
+
+  readings
+}
+
+fn Target.rules_out(self, pid: Pid) -> Bool {
+  :user(user) = self else return false
+  (real, effective) = procfs.users_of(pid)
+  real != user and effective != user
+}
+
+fn Readings.all(self) -> Look {
+  Look {
+    found: @stats,
+    undecided: @failures.map((pid, failure) => (Process.named(pid), failure)),
+    may_have_missed_one: not @gone.is_empty(),
+  }
+}
+
+fn Readings.family(self, given: Given) -> Look {
+  var seen = Look {}
+  for pid, stat in @stats {
+    match @kinship(pid, given) {
+      :descendant => seen.found[pid] = stat
+      :unknown(failure) => seen.undecided.push((Process { pid, name: stat.name }, failure))
+      :orphan => seen.may_have_missed_one = true
+      :given | :stranger => {}
+    }
+  }
+
+  for pid, failure in @failures {
+    if not given.has(pid) { seen.undecided.push((Process.named(pid), failure)) }
   }
 
   seen
 }
 
-fn Target.includes(self, pid: Pid) -> Bool {
-  :user(user) = self else return true
-  (real, effective) = procfs.users_of(pid)
-  real == user or effective == user
+// A process's `stat` gives its parent process, whichever of the parent's threads started it.
+fn Readings.kinship(self, pid: Pid, given: Given) -> Kinship {
+  if @is_given(pid, given) { return :given }
+  var child = pid
+  for _ in 0..@stats.size {
+    parent = @stats.get(child)?.parent else return :stranger
+    if @is_given(parent, given) { return :descendant }
+    if @failures.get(parent) is some(failure) { return :unknown(failure) }
+    if @gone.has(parent) or (@stats.get(parent) is some(stat) and stat.is_zombie()) { break }
+    child = parent
+  }
+
+  :orphan  // Parents can also form a loop, but only if one ended and its PID was used again.
+}
+
+// A given process may have ended and left its PID to another. In doubt, it hasn't.
+fn Readings.is_given(self, pid: Pid, given: Given) -> Bool {
+  start = given.get(pid) else return false
+  not (start is some(started) and @stats.get(pid) is some(stat) and stat.started != started)
 }

@@ -224,6 +224,7 @@ fn explanation(doubt: Doubt, scope: Scope) -> Text {
     :undecided(process, failure) => {
       question = match scope {
         :mine => "can't tell whether it's yours: "
+        :family => "can't tell whether it's a descendant: "
         :given | :everyone => ""
       }
 

@@ -32,6 +32,7 @@ fn scope_of(target: Target) -> Scope {
   match target {
     :everyone => :everyone
     :user(_) => :mine
+    :descendants_of(_) => :family
   }
 }
 

@@ -9,7 +9,7 @@ import ./procfs
 pub type Verdict = free | in_use | unknown
 
 // Which processes a survey is about.
-pub type Scope = given | mine | everyone
+pub type Scope = given | family | mine | everyone
 
 // Why a process that should have been checked may not have been found.
 pub type Doubt = unlisted(io.Error) | undecided(Process, io.Error) | kept_starting
