@@ -28,14 +28,15 @@ const launchers: List<Text> = [
 
 const version_chars = ascii_set("0123456789.-")
 
-// Returns the main process of the application, which is the process itself or an ancestor.
-pub fn owner_of(process: Process) -> Process {
+// Returns the main process of the application, which is the process itself or an ancestor. The
+// outsider owns nothing, and nor does anything above it.
+pub fn owner_of(process: Process, outsider: Pid? = none) -> Process {
   // Nobody is told to quit a shell, the first process or another job for this process's holds.
   claim result.pid == process.pid or may_own(result, process.pid)
 
   var owner = look_up(process.pid) catch _ { return process }
   var visited = Set.of([process.pid])  // If PIDs are reused meanwhile, parents could form a loop.
-  while owner.parent is some(pid) and not visited.has(pid) {
+  while owner.parent is some(pid) and not visited.has(pid) and pid != outsider {
     invariant is_same_job(process.pid, owner)
 
     parent = look_up(pid) catch _ { break }

@@ -1,4 +1,4 @@
-// who-holds FOLDER [PID...]
+// who-holds FOLDER [PID...] [--tree]
 import cli
 import io
 import ./folders { Folder }
@@ -10,17 +10,19 @@ import ./surveys { Survey, Verdict }
 import ./procfs
 
 // who-holds FOLDER                checks all of your processes, or everyone's if you're root.
+// who-holds --tree FOLDER PID...  checks the given processes and all their descendants.
 // who-holds FOLDER PID...         checks just the given processes.
 // Explains why they still use the folder, and lists the gentlest steps that free it.
 // Exits with 0 if it's free, 1 if it's in use, 2 for a mistake, and 3 if it can't tell.
 data Options {
   folder: cli.File,      // the folder to be retired
   processes: List<Pid>,  // the processes to check
-}
+  tree: Bool,            // check their descendants too
+} where not tree or not processes.is_empty(), "--tree needs a PID"
 
 Options is cli.Cli { folder as "FOLDER", processes as "PID" }
 
-fn Options.asks_for_search(self) -> Bool { @processes.is_empty() }
+fn Options.asks_for_search(self) -> Bool { @tree or @processes.is_empty() }
 
 // The program only looks. package.stet limits what run_readlink may run.
 claim never uses files except [files.read, procfs.run_readlink]
@@ -105,6 +107,7 @@ fn main() -> u8 {
 }
 
 fn survey_for(options: Options, folder: Folder) -> Survey {
-  if options.asks_for_search() { return searches.conduct(folder) }
-  surveys.conduct(folder, surveys.distinct_processes(options.processes))
+  given = surveys.distinct_processes(options.processes)
+  if options.asks_for_search() { return searches.conduct(folder, given) }
+  surveys.conduct(folder, given)
 }

@@ -113,7 +113,9 @@ test "a name can't forge a line of the report" with scenarios {
 
 test "a mistake on the command line gives no verdict" with scenarios {
   with_shop(() => {
-    for arguments in ["", "/nowhere", "/shop 0", "/shop vim", "/nowhere 10", "/shop/log 10"] {
+    for arguments in [
+      "", "/nowhere", "--tree /shop", "/shop 0", "/shop vim", "/nowhere 10", "/shop/log 10",
+    ] {
       result = run_command(arguments)
       expect result.exit_code == 2 and result.stdout.is_empty() and not result.stderr.is_empty()
     }
@@ -249,5 +251,25 @@ test "so does a list of processes that can't be read" with scenarios {
 
       """
     expect run_command("/shop") == CommandResult { exit_code: 3, stdout }
+  })
+}
+
+test "with --tree, a process that may be a descendant keeps the folder from being free"
+    with scenarios {
+  with_shop(() => {
+    start(bash)
+    start(vim)
+    expect run_command("--tree /shop 200")
+      == CommandResult { stdout: "/shop is free of the 1 process checked.\n" }
+
+    file_details.chmod("/proc/300/stat", 0)
+    stdout = """
+      /shop may still be in use.
+
+      These couldn't be fully inspected, so holds may have been missed:
+        unknown process (pid 300): can't tell whether it's a descendant: /proc/300/stat: access is denied
+
+      """
+    expect run_command("--tree /shop 200") == CommandResult { exit_code: 3, stdout }
   })
 }

@@ -15,17 +15,34 @@ const time_to_exit = 1s
 
 type Search {
   folder: read Folder,
+  // This program can inherit children by `exec`, and isn't their application.
+  own: Pid?,
   checks: List<Check> = [],
   visited: Set<(Pid, Int)> = Set(),  // With each one's start, since a PID can be used again.
 }
 
-pub fn conduct(folder: Folder) -> Survey {
-  user = unix.Process.user()
-  target: Target = if user == root_user { :everyone } else { :user(user) }
-  var search = Search { folder }
+// Checks the given processes and their descendants, or if none is given, all of the user's.
+pub fn conduct(folder: Folder, given: [Pid]) -> Survey {
+  target = target_for(given)
+  var search = Search { folder, own: procfs.own_process() catch _ { none } }
+  for pid in given { search.checks.push(surveys.check(pid, folder, search.own)) }
   doubts = search.run(target) catch e { [Doubt.unlisted(e)] }
   checks = search.checks.sorted_by(check => (check.owner.pid, check.process.pid))
   Survey { ..surveys.summarize(folder, checks), scope: scope_of(target), doubts }
+}
+
+fn target_for(given: [Pid]) -> Target {
+  if not given.is_empty() {
+    return :descendants_of(Map.of(given, pid => (pid, start_of(pid))))
+  }
+
+  user = unix.Process.user()
+  if user == root_user { :everyone } else { :user(user) }
+}
+
+fn start_of(pid: Pid) -> Int? {
+  stat = procfs.stat_of(pid) catch _ { return none }
+  stat.started
 }
 
 fn scope_of(target: Target) -> Scope {
@@ -68,15 +85,15 @@ fn Search.visit_new(edit self, look: Look) -> Bool {
 
 fn Search.visit(edit self, pid: Pid, stat: Stat) {
   @visited.add((pid, stat.started))
-  check = check_found(pid, stat, @folder)
+  check = @check_found(pid, stat)
 
   // An exiting process can't be inspected, and may still hold files, but seldom for long.
   patience = if check.found.failure is none { 0s } else { time_to_exit }
   if not ends_within(patience, pid, stat.started) { @checks.push(check) }
 }
 
-fn check_found(pid: Pid, stat: Stat, folder: Folder) -> Check {
-  if not stat.is_kernel_thread { return surveys.check(pid, folder) }
+fn Search.check_found(self, pid: Pid, stat: Stat) -> Check {
+  if not stat.is_kernel_thread { return surveys.check(pid, @folder, @own) }
   process = Process { pid, name: stat.name }
   Check { process, owner: process, found: Inspection { sightings: [], failure: none } }
 }

@@ -1,5 +1,5 @@
 import exec { FakeExec, FakeStreams, Scripts }
-import ./machine { Change, Cue, FakeProcess, Timeline, me, start }
+import ./machine { Change, Cue, FakeProcess, Timeline, me, own_pid, start }
 import ./report
 
 with Fs, Disk, FileInfo, FileControl = machine.disk()
@@ -13,16 +13,16 @@ const worker = FakeProcess { pid: 300, name: "worker", descriptors: [(3, "/shop/
 const second_thread = FakeProcess { pid: 301, thread_of: 300, user: 1001 }
 
 // Returns the survey, and whether every cue was reached.
-fn survey_during(cues: [Cue]) -> (Survey, Bool) {
+fn survey_during(cues: [Cue], given: [Pid] = []) -> (Survey, Bool) {
   Exec.only_scripts = true  // There's no readlink to fall back on.
   folder = Folder.scan("/shop")
   var timeline = Timeline { cues }
-  survey = with Fs = edit timeline { conduct(folder) }
+  survey = with Fs = edit timeline { conduct(folder, given) }
   (survey, timeline.cues.is_empty())
 }
 
-fn survey_after(cues: [Cue]) -> Survey {
-  (survey, has_reached_all) = survey_during(cues)
+fn survey_after(cues: [Cue], given: [Pid] = []) -> Survey {
+  (survey, has_reached_all) = survey_during(cues, given)
   expect has_reached_all
   survey
 }
@@ -62,16 +62,18 @@ test "a process whose first thread has ended is still checked" {
   expect survey_after([]).holders() == [300]
 }
 
-test "whichever call fails, a holder of mine isn't overlooked" {
+test "whichever call fails, a holder that's mine or a descendant isn't overlooked" {
   start(bash)
-  start(worker)
+  start(FakeProcess { pid: 250, parent: 200, user: 1001 })
+  start(FakeProcess { ..worker, parent: 250 })
+  given: List<Pid> = if each(false, true) { [200] } else { [] }
   Exec.only_scripts = true
   folder = Folder.scan("/shop")
   length = each(1, 2, 10, 1000)
   var position = 0, was_reached = true
   while was_reached {
     Fs.failing_calls = [position] + List.filled(length - 1, 0)
-    expect conduct(folder).verdict() is not :free
+    expect conduct(folder, given).verdict() is not :free
     was_reached = Fs.failing_calls.size < length
     position += 1
   }
@@ -189,4 +191,37 @@ test "if every look finds a new process, the report says that they kept starting
   expect report.render(survey)
     .contains("\n  processes kept starting, so the newest weren't checked\n")
   expect not procfs.is_gone(1049) and procfs.is_gone(1050)  // There were 50 looks.
+}
+
+test "a descendant that starts during the run is checked" {
+  start(bash)
+  start(FakeProcess { pid: 250, parent: 200 })
+  changes: List<Change> = [:starts(FakeProcess { ..worker, parent: each(200, 250) })]
+  survey = survey_after([Cue { path: "/proc/250/fd", changes }], [200])
+  expect survey.holders() == [300] and survey.process_count == 3
+}
+
+test "a descendant that ends isn't counted, but a given process that does is a gap" {
+  start(bash)
+  start(FakeProcess { ..worker, parent: 200 })
+  is_given = each(false, true)
+  given: List<Pid> = if is_given { [200, 300] } else { [200] }
+  survey = survey_after([Cue { path: "/proc/300/task", changes: [:ends(300)] }], given)
+  expect survey.verdict() == if is_given { :unknown } else { :free }
+  expect survey.process_count == given.size
+}
+
+test "the given processes get their steps, even if no others can be listed" {
+  start(worker)
+  Fs.denied = ["/proc/self/status"]
+  survey = survey_after([], [300])
+  expect survey.holders() == [300] and survey.doubts is [:unlisted(_)]
+}
+
+test "a child that the program inherited isn't listed as its helper" {
+  start(FakeProcess { pid: 100, name: "make" })
+  start(FakeProcess { pid: own_pid, name: "who-holds", parent: 100, process_group: 100 })
+  start(FakeProcess { ..worker, parent: own_pid, process_group: 100 })
+  given: List<Pid> = each([], [100], [300])
+  expect survey_after([], given).holds.map(hold => hold.application) == [300]
 }

@@ -121,9 +121,9 @@ pub fn conduct(folder: Folder, processes: [Pid]) -> Survey {
   summarize(folder, checks)
 }
 
-pub fn check(pid: Pid, folder: Folder) -> Check {
+pub fn check(pid: Pid, folder: Folder, outsider: Pid? = none) -> Check {
   process = Process.named(pid)
-  Check { process, owner: applications.owner_of(process), found: inspect(pid, folder) }
+  Check { process, owner: applications.owner_of(process, outsider), found: inspect(pid, folder) }
 }
 
 pub fn summarize(folder: Folder, checks: [Check]) -> Survey {

@@ -55,9 +55,9 @@ class ShopTest(unittest.TestCase):
         process = self.spawn(sys.executable, "-c", f"{HOLDER}\n{code}\nready()")
         return int(process.stdout.readline())
 
-    def survey(self, pids, folder="shop", **options):
+    def survey(self, pids, folder="shop", flags=(), **options):
         return subprocess.run(
-            [PROGRAM, folder, *map(str, pids)], capture_output=True, encoding="utf-8",
+            [PROGRAM, *flags, folder, *map(str, pids)], capture_output=True, encoding="utf-8",
             preexec_fn=drop_capabilities, timeout=120, **options)
 
     def check(self, pids, exit_code, steps, folder="shop", **options):
