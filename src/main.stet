@@ -1,6 +1,7 @@
-// who-holds FOLDER [PID...] [--tree]
+// who-holds FOLDER [PID...] [--tree] [--except WHAT]...
 import cli
 import io
+import ./exceptions { Exception }
 import ./folders { Folder }
 import ./holds { Pid }
 import ./inspection
@@ -15,12 +16,15 @@ import ./procfs
 // Explains why they still use the folder, and lists the gentlest steps that free it.
 // Exits with 0 if it's free, 1 if it's in use, 2 for a mistake, and 3 if it can't tell.
 data Options {
-  folder: cli.File,      // the folder to be retired
-  processes: List<Pid>,  // the processes to check
-  tree: Bool,            // check their descendants too
+  folder: cli.File,             // the folder to be retired
+  processes: List<Pid>,         // the processes to check
+  tree: Bool,                   // check their descendants too
+  exceptions: List<Exception>,  // leave out each found process that has this PID or name
 } where not tree or not processes.is_empty(), "--tree needs a PID"
 
-Options is cli.Cli { folder as "FOLDER", processes as "PID" }
+Options is cli.Cli {
+  folder as "FOLDER", processes as "PID", exceptions as "--except WHAT"
+}
 
 fn Options.asks_for_search(self) -> Bool { @tree or @processes.is_empty() }
 
@@ -108,6 +112,6 @@ fn main() -> u8 {
 
 fn survey_for(options: Options, folder: Folder) -> Survey {
   given = surveys.distinct_processes(options.processes)
-  if options.asks_for_search() { return searches.conduct(folder, given) }
+  if options.asks_for_search() { return searches.conduct(folder, given, options.exceptions) }
   surveys.conduct(folder, given)
 }

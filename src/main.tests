@@ -114,7 +114,8 @@ test "a name can't forge a line of the report" with scenarios {
 test "a mistake on the command line gives no verdict" with scenarios {
   with_shop(() => {
     for arguments in [
-      "", "/nowhere", "--tree /shop", "/shop 0", "/shop vim", "/nowhere 10", "/shop/log 10",
+      "", "/nowhere", "--tree /shop", "--except= /shop", "/shop 0", "/shop vim", "/nowhere 10",
+      "/shop/log 10",
     ] {
       result = run_command(arguments)
       expect result.exit_code == 2 and result.stdout.is_empty() and not result.stderr.is_empty()
@@ -218,6 +219,7 @@ test "a process of mine that forbids inspection keeps the folder from being free
 
       """
     expect run_command("/shop") == CommandResult { exit_code: 3, stdout }
+    expect run_command("/shop --except ssh") == CommandResult { exit_code: 3, stdout }
   })
 }
 
@@ -271,5 +273,45 @@ test "with --tree, a process that may be a descendant keeps the folder from bein
 
       """
     expect run_command("--tree /shop 200") == CommandResult { exit_code: 3, stdout }
+  })
+}
+
+test "an agent that's left out isn't inspected or counted" with scenarios {
+  with_shop(() => {
+    start(bash)
+    start_agent()
+    stdout = """
+      /shop is free of the 1 process checked.
+
+      Other users' processes weren't checked.
+
+      Left out at your request:
+        ssh-agent (pid 210)
+
+      """
+    expect run_command("/shop --except ssh-agent --except gpg-agent") == CommandResult { stdout }
+  })
+}
+
+test "whatever the verdict, the report ends with those left out, by rising PID" with scenarios {
+  with_shop(() => {
+    start_two_users()
+    start_agent()
+    for pid in [1000, 30, 400] { start(FakeProcess { pid }) }
+    (more, exit_code) = each(("", 1), ("--except vim", 3))
+    result = run_command("/shop --except editor --except 30 --except tail {more}")
+    left_vim = if more.is_empty() { "" } else { "  vim (pid 300)\n" }
+    list = "  editor (pid 30)\n{left_vim}  editor (pid 400)\n  editor (pid 1000)\n"
+    expect result.exit_code == exit_code
+    expect result.stdout.ends_with("\n\nLeft out at your request:\n{list}")
+  })
+}
+
+test "a given process is never left out" with scenarios {
+  with_shop(() => {
+    start(vim)
+    command = "{each("/shop", "--tree /shop")} 300"
+    result = run_command("{command} --except 300 --except vim")
+    expect result.exit_code == 1 and result == run_command(command)
   })
 }

@@ -22,6 +22,8 @@ type Line =
   | unreadable(Unreadable)
   | doubt(Doubt)
   | other_users
+  | left_out_heading
+  | left_out(Process)
 
 pub fn render(survey: Survey) -> Text {
   // The text is the outline's lines, all of them and in order.
@@ -72,11 +74,13 @@ fn outline(survey: Survey) -> List<Line> {
   claim every part in survey.unreadable { result.has(:unreadable(part)) }
   claim every doubt in survey.doubts { result.has(:doubt(doubt)) }
   claim if survey.scope is :mine { result.has(:other_users) }
+  claim every process in survey.left_out { result.has(:left_out(process)) }
 
   var lines: List<Line> = [:headline]
   lines.append(checklist_lines(checklist.plan(survey.holds)))
   if not survey.is_complete() { lines.append(gap_lines(survey)) }
   if survey.scope is :mine { lines.append([:blank, :other_users]) }
+  if not survey.left_out.is_empty() { lines.append(left_out_lines(survey.left_out)) }
   lines
 }
 
@@ -180,6 +184,16 @@ fn gap_lines(survey: Survey) -> List<Line> {
   lines
 }
 
+fn left_out_lines(processes: [Process]) -> List<Line> {
+  claim every process in processes { result.has(:left_out(process)) }
+  claim every line in result { application_of(line) is none }
+  claim every step: Step { times_listed(result, step) == 0 }
+
+  var lines: List<Line> = [:blank, :left_out_heading]
+  for process in processes { lines.push(:left_out(process)) }
+  lines
+}
+
 fn wording(survey: Survey, line: Line) -> Text {
   claim if line is :headline {
     result.ends_with(" in use.") == (survey.verdict() is not :free)
@@ -214,6 +228,8 @@ fn wording(survey: Survey, line: Line) -> Text {
     }
     :doubt(doubt) => "  {explanation(doubt, survey.scope)}"
     :other_users => "Other users' processes weren't checked."
+    :left_out_heading => "Left out at your request:"
+    :left_out(process) => "  {label_of(process)}"
   }
 }
 
@@ -287,7 +303,7 @@ fn label(survey: Survey, pid: Pid) -> Text {
 
 fn label_of(process: Process) -> Text { "{shown_name(process)} (pid {process.pid})" }
 
-fn shown_name(process: Process) -> Text {
+pub fn shown_name(process: Process) -> Text {
   name = printable(process.name)
 
   // A label can begin a line, where it mustn't pass for an indent or a checkbox.
@@ -297,7 +313,7 @@ fn shown_name(process: Process) -> Text {
 }
 
 // Anyone can name a file or a process, and mustn't be able to forge a line of the report by that.
-fn printable(name: Str) -> Text {
+pub fn printable(name: Str) -> Text {
   claim every byte in result.bytes { byte >= ' ' }
 
   if printf.replace_control_chars(name) == name { return name }

@@ -2,6 +2,7 @@
 import tasks
 import unix
 import ./applications { Process }
+import ./exceptions { Exception, covers }
 import ./folders { Folder }
 import ./holds { Pid }
 import ./inspection { Inspection }
@@ -15,20 +16,23 @@ const time_to_exit = 1s
 
 type Search {
   folder: read Folder,
+  exceptions: [Exception],
   // This program can inherit children by `exec`, and isn't their application.
   own: Pid?,
   checks: List<Check> = [],
   visited: Set<(Pid, Int)> = Set(),  // With each one's start, since a PID can be used again.
+  left_out: Map<Pid, Process> = Map(),
 }
 
 // Checks the given processes and their descendants, or if none is given, all of the user's.
-pub fn conduct(folder: Folder, given: [Pid]) -> Survey {
+pub fn conduct(folder: Folder, given: [Pid], exceptions: [Exception]) -> Survey {
   target = target_for(given)
-  var search = Search { folder, own: procfs.own_process() catch _ { none } }
+  var search = Search { folder, exceptions, own: procfs.own_process() catch _ { none } }
   for pid in given { search.checks.push(surveys.check(pid, folder, search.own)) }
   doubts = search.run(target) catch e { [Doubt.unlisted(e)] }
   checks = search.checks.sorted_by(check => (check.owner.pid, check.process.pid))
-  Survey { ..surveys.summarize(folder, checks), scope: scope_of(target), doubts }
+  left_out = search.left_out.values().sorted_by(process => process.pid)
+  Survey { ..surveys.summarize(folder, checks), scope: scope_of(target), doubts, left_out }
 }
 
 fn target_for(given: [Pid]) -> Target {
@@ -61,22 +65,37 @@ fn Search.run(edit self, target: Target) -> List<Doubt> {
     look_count += 1
     has_found_new = @visit_new(look)
     is_settled = not has_found_new and not look.may_have_missed_one
-    if is_settled { return doubts_of(look) }
-    if look_count == max_looks { return doubts_of(look) + [Doubt.kept_starting] }
+    if is_settled { return @doubts_of(look) }
+    if look_count == max_looks { return @doubts_of(look) + [Doubt.kept_starting] }
   }
 }
 
-fn doubts_of(look: Look) -> List<Doubt> {
-  undecided = look.undecided.sorted_by(((process, _)) => process.pid)
-  undecided.map(((process, failure)) => Doubt.undecided(process, failure))
+fn Search.doubts_of(edit self, look: Look) -> List<Doubt> {
+  var doubts = List<Doubt>()
+  for (process, failure) in look.undecided.sorted_by(((process, _)) => process.pid) {
+    if not @leave_out(process) { doubts.push(:undecided(process, failure)) }
+  }
+
+  doubts
 }
 
-// Returns whether there were any. One that has since ended counts, as it may have left a child.
+// Returns whether it was left out. That's decided at each look, since a name can change.
+fn Search.leave_out(edit self, process: Process) -> Bool {
+  is_wanted = not @exceptions.any(exception => covers(exception, process))
+  if is_wanted { _ = @left_out.swap_remove(process.pid) } else { @left_out[process.pid] = process }
+  not is_wanted
+}
+
+// Returns whether there were any. One that has ended counts even if it's left out, since it may
+// have left a child.
 fn Search.visit_new(edit self, look: Look) -> Bool {
   var has_found_new = false
   for pid, stat in look.found {
     if @visited.has((pid, stat.started)) { continue }
-    @visit(pid, stat)
+    is_left_out = @leave_out(Process { pid, name: stat.name })
+    if is_left_out and not stat.is_zombie() { continue }
+    @visited.add((pid, stat.started))
+    if not is_left_out { @visit(pid, stat) }
     has_found_new = true
   }
 
@@ -84,7 +103,6 @@ fn Search.visit_new(edit self, look: Look) -> Bool {
 }
 
 fn Search.visit(edit self, pid: Pid, stat: Stat) {
-  @visited.add((pid, stat.started))
   check = @check_found(pid, stat)
 
   // An exiting process can't be inspected, and may still hold files, but seldom for long.

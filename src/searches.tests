@@ -13,16 +13,16 @@ const worker = FakeProcess { pid: 300, name: "worker", descriptors: [(3, "/shop/
 const second_thread = FakeProcess { pid: 301, thread_of: 300, user: 1001 }
 
 // Returns the survey, and whether every cue was reached.
-fn survey_during(cues: [Cue], given: [Pid] = []) -> (Survey, Bool) {
+fn survey_during(cues: [Cue], given: [Pid] = [], exceptions: [Exception] = []) -> (Survey, Bool) {
   Exec.only_scripts = true  // There's no readlink to fall back on.
   folder = Folder.scan("/shop")
   var timeline = Timeline { cues }
-  survey = with Fs = edit timeline { conduct(folder, given) }
+  survey = with Fs = edit timeline { conduct(folder, given, exceptions) }
   (survey, timeline.cues.is_empty())
 }
 
-fn survey_after(cues: [Cue], given: [Pid] = []) -> Survey {
-  (survey, has_reached_all) = survey_during(cues, given)
+fn survey_after(cues: [Cue], given: [Pid] = [], exceptions: [Exception] = []) -> Survey {
+  (survey, has_reached_all) = survey_during(cues, given, exceptions)
   expect has_reached_all
   survey
 }
@@ -73,7 +73,7 @@ test "whichever call fails, a holder that's mine or a descendant isn't overlooke
   var position = 0, was_reached = true
   while was_reached {
     Fs.failing_calls = [position] + List.filled(length - 1, 0)
-    expect conduct(folder, given).verdict() is not :free
+    expect conduct(folder, given, []).verdict() is not :free
     was_reached = Fs.failing_calls.size < length
     position += 1
   }
@@ -224,4 +224,38 @@ test "a child that the program inherited isn't listed as its helper" {
   start(FakeProcess { ..worker, parent: own_pid, process_group: 100 })
   given: List<Pid> = each([], [100], [300])
   expect survey_after([], given).holds.map(hold => hold.application) == [300]
+}
+
+test "new processes that are left out don't keep the folder from being free" {
+  start(bash)
+  cues = List.filled_by(60, n => Cue {
+    path: "/proc",
+    changes: [:starts(FakeProcess { ..worker, pid: 1000 + n })],
+  })
+
+  (survey, _) = survey_during(cues, exceptions: ["worker"])
+  expect survey.verdict() == :free and survey.process_count == 1
+  expect survey.left_out == [Process { pid: 1000, name: "worker" }]
+}
+
+test "a process that was left out by name is checked once it runs another program" {
+  start(bash)
+  start(FakeProcess { pid: 300, name: "ssh-agent" })
+  cues = [Cue { path: "/proc/200/fd", changes: [:becomes(worker)] }]
+  survey = survey_after(cues, exceptions: ["ssh-agent"])
+  expect survey.holders() == [300] and survey.left_out == []
+}
+
+test "a process that may be mine can be left out" {
+  start(worker)
+  Fs.denied = ["/proc/300/status"]
+  survey = survey_after([], exceptions: [each("300", "worker")])
+  expect survey.verdict() == :free and survey.left_out == [Process { pid: 300, name: "worker" }]
+}
+
+test "a holder that's left out doesn't hide a child that it starts as it ends" {
+  start(bash)
+  start(worker)
+  cue = Cue { path: "/proc", skipped: each(0, 1), changes: handover(300, each_ending()) }
+  expect survey_after([cue], exceptions: ["300"]).holders() == [301]
 }

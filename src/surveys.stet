@@ -26,6 +26,7 @@ pub data Survey {
   unreadable: List<Unreadable> = [],
   names: Map<Pid, Text> = Map(),  // Of each process above, and of its application.
   doubts: List<Doubt> = [],
+  left_out: List<Process> = [],
 }
 
 pub fn Survey.is_complete(self) -> Bool {

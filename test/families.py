@@ -44,7 +44,7 @@ threading.Event().wait()""")
         return self.parent_of(c), c, g
 
     def parent_of(self, pid):
-        return int(Path(f"/proc/{pid}/stat").read_text().rpartition(")")[2].split()[1])
+        return int(Path(f"/proc/{pid}/stat").read_bytes().rpartition(b")")[2].split()[1])
 
 
 class Tree(FamilyTest):
@@ -106,6 +106,39 @@ def churn():
 for _ in range(2): threading.Thread(target=churn).start()""")
         for _ in range(100):
             self.check([p], 0, [], flags=TREE)
+
+
+class Except(FamilyTest):
+    def test_left_out_process_has_its_descendants_checked(self):
+        p, c, g = self.start_family()
+        report = self.check([p], 1, ["Leave the folder"], flags=TREE + ["--except", str(c)])
+        self.assertEqual(headings(report), [g])
+        self.assertTrue(report.endswith(f"\nLeft out at your request:\n  editor (pid {c})\n"))
+
+        names = {c: "editor", g: "cat"}
+        both = "".join(f"  {names[pid]} (pid {pid})\n" for pid in sorted(names))
+        self.assertEqual(
+            self.check([p], 0, [], flags=TREE + ["--except", str(g), "--except", str(c)]),
+            self.free_of("1 process checked") + "\nLeft out at your request:\n" + both)
+
+    def test_given_process_is_never_left_out(self):
+        p, _, _ = self.start_family()
+        steps = ["Close ./notes.md", "Leave the folder"]
+        self.assertEqual(
+            self.check([p], 1, steps, flags=TREE + ["--except", str(p)]),
+            self.check([p], 1, steps, flags=TREE))
+
+    def test_agent_that_forbids_inspection(self):
+        agent = self.hold(r"""
+if os.fork(): sys.stdin.read(); os._exit(0)
+libc.prctl(15, b'agent\xff\n')
+libc.prctl(4, 0)  # PR_SET_DUMPABLE""")
+        p = self.parent_of(agent)
+        name = r"agent\xff\n"
+        self.assertIn(f"  {name} (pid {agent}): ", self.check([p], 3, [], flags=TREE))
+        self.check([p], 3, [], flags=TREE + ["--except", "agent"])
+        self.check([p], 0, [], flags=TREE + ["--except", name])
+        self.assertEqual(self.survey([p], flags=TREE + ["--except", ""]).returncode, 2)
 
 
 unittest.main()
