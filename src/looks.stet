@@ -15,6 +15,16 @@ pub data Look {
   undecided: List<(Process, io.Error)> = [],
   // A process ended during this look, in a way that may have hidden its child.
   may_have_missed_one: Bool = false,
+  // The PID that had been handed out last, before and after the processes were listed.
+  newest_before: Int = 0,
+  newest_after: Int = 0,
+}
+
+// /proc is listed by rising PID. So a process that starts a child and ends meanwhile can't hide
+// them both, unless the child's PID is the lower. That can be ruled out for one that started after
+// the previous look, if PIDs haven't wrapped around since. An older one was found by that look.
+pub fn Look.is_conclusive(self, previous: Look?) -> Bool {
+  previous is some(earlier) and earlier.newest_before <= @newest_after and not @may_have_missed_one
 }
 
 // What could be read of the listed processes.
@@ -30,20 +40,23 @@ type Kinship = given | descendant | stranger | orphan | unknown(io.Error)
 // Fails if the processes can't be listed.
 pub fn look(target: Target) -> Look {
   own = procfs.own_process()
-  readings = read_each(procfs.processes(), target)
+  newest_before = procfs.newest_pid()
+  pids = procfs.processes()
+  newest_after = procfs.newest_pid()
+
+  // The newest processes are the likeliest to end, so they're read first.
+  readings = read_each(pids.sorted_by(pid => (pid > newest_after, -pid)), target)
   var seen = if target is :descendants_of(given) { readings.family(given) } else { readings.all() }
 
   // The program's runs of readlink are over by now, so it's the only process to set aside.
   seen.found.retain((pid, _) => pid != own)
   seen.undecided.retain(((process, _)) => process.pid != own)
-  seen
+  Look { ..seen, newest_before, newest_after }
 }
 
 fn read_each(pids: [Pid], target: Target) -> Readings {
   var readings = Readings {}
-
-  // The newest processes are the likeliest to end, so they're read first.
-  for pid in pids.sorted_by(pid => -pid) {
+  for pid in pids {
     {
       if not target.rules_out(pid) { readings.stats[pid] = procfs.stat_of(pid) }
     } catch e {

@@ -15,6 +15,7 @@ pub fn disk() -> FakeDisk {
 
   fake.write_file("/proc/self/mountinfo", mount_line("/"))
   fake.write_file("/proc/self/status", "Name:\twho-holds\nTgid:\t{own_pid}\n")
+  fake.write_file("/proc/loadavg", "0.52 0.81 0.43 1/150 {own_pid}\n")
   fake
 }
 
@@ -66,13 +67,19 @@ pub fn start(fake: FakeProcess) {
   for (descriptor, path) in fake.descriptors { link("/proc/{pid}/fd/{descriptor}", path) }
 }
 
-pub type Change = starts(FakeProcess) | ends(Int) | becomes(FakeProcess) | loses(Text)
+pub type Change =
+  | starts(FakeProcess)
+  | ends(Int)
+  | becomes(FakeProcess)
+  | loses(Text)
+  | hands_out(pid: Int)
 
 fn Change.happen(self) {
   match self {
     :starts(fake) => start(fake)
     :ends(pid) => io.remove_tree("/proc/{pid}")
     :loses(path) => io.remove_tree(system.any_path(path))
+    :hands_out(pid) => io.save("/proc/loadavg", "0.52 0.81 0.43 1/150 {pid}\n")
     :becomes(fake) => {
       io.remove_tree("/proc/{fake.pid}")
       start(fake)

@@ -45,6 +45,13 @@ pub fn processes() -> List<Pid> {
   io.list_names("/proc").filter_map(name => Pid.of(try name.to_int()))
 }
 
+// Returns the PID that was handed out last, or always 0 if /proc was mounted with `subset=pid`.
+pub fn newest_pid() -> Int {
+  path: Path = "/proc/loadavg"
+  text = read_text(path) catch io.Error { reason: :missing, .. } { return 0 }
+  text.words().last()?.to_int() else fail io.error(path, :unsupported)
+}
+
 // This is the PID that /proc lists, even if it was mounted for another PID namespace.
 pub fn own_process() -> Pid {
   path: Path = "/proc/self/status"

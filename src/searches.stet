@@ -59,14 +59,14 @@ fn scope_of(target: Target) -> Scope {
 
 // Returns the reasons why a process may have been missed.
 fn Search.run(edit self, target: Target) -> List<Doubt> {
-  var look_count = 0
+  var look_count = 0, previous: Look? = none
   loop {
     look = looks.look(target)
     look_count += 1
     has_found_new = @visit_new(look)
-    is_settled = not has_found_new and not look.may_have_missed_one
-    if is_settled { return @doubts_of(look) }
+    if not has_found_new and look.is_conclusive(previous) { return @doubts_of(look) }
     if look_count == max_looks { return @doubts_of(look) + [Doubt.kept_starting] }
+    previous = look
   }
 }
 

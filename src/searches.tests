@@ -1,4 +1,5 @@
 import exec { FakeExec, FakeStreams, Scripts }
+import io
 import ./machine { Change, Cue, FakeProcess, Timeline, me, own_pid, start }
 import ./report
 
@@ -91,17 +92,17 @@ fn handover(pid: Int, ending: Change? = none) -> List<Change> {
 test "whenever a holder starts a child and ends, the hold is found" {
   start(bash)
   start(worker)
-  skipped = each(0..=45)
+  skipped = each(0..=50)
   (survey, has_happened) = survey_during([Cue { skipped, changes: handover(300, each_ending()) }])
   expect survey.is_complete() and survey.verdict() == :in_use
-  if skipped == 45 { expect not has_happened }  // Every moment has had its turn.
+  if skipped == 50 { expect not has_happened }  // Every moment has had its turn.
 }
 
 test "nor is it missed if the child does the same, at any moment" {
   start(bash)
   start(worker)
-  first = Cue { skipped: each(0..=16), changes: handover(300) }
-  (survey, _) = survey_during([first, Cue { skipped: each(0..=20), changes: handover(301) }])
+  first = Cue { skipped: each(0..=18), changes: handover(300) }
+  (survey, _) = survey_during([first, Cue { skipped: each(0..=24), changes: handover(301) }])
   expect survey.verdict() == :in_use
 }
 
@@ -258,4 +259,23 @@ test "a holder that's left out doesn't hide a child that it starts as it ends" {
   start(worker)
   cue = Cue { path: "/proc", skipped: each(0, 1), changes: handover(300, each_ending()) }
   expect survey_after([cue], exceptions: ["300"]).holders() == [301]
+}
+
+// In these two, a listing passes the child's PID before it starts, and its parent's after it ends.
+test "an old holder's child with a lower PID isn't missed by the first look" {
+  expect survey_after([Cue { path: "/proc", changes: [:starts(worker)] }]).holders() == [300]
+}
+
+test "a child isn't missed because PIDs wrapped around during a look, or just before it" {
+  start(bash)
+  wrap = Cue { path: "/proc/200/fd", changes: [:hands_out(300)] }
+  birth = Cue { path: "/proc", changes: [:starts(worker), :hands_out(300)] }
+  cues: List<Cue> = if each(false, true) { [wrap, birth] } else { [Cue { ..birth, skipped: 1 }] }
+  expect survey_after(cues).holders() == [300]
+}
+
+test "a /proc that has only processes will do" {
+  start(bash)
+  io.remove("/proc/loadavg")
+  expect survey_after([]).verdict() == :free
 }
