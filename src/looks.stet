@@ -13,6 +13,7 @@ pub data Look {
   found: Map<Pid, Stat> = Map(),
   // These are still there, but there's no telling whether they should be checked.
   undecided: List<(Process, io.Error)> = [],
+  is_partial: Bool = false,  // The system hides some processes.
   // A process ended during this look, in a way that may have hidden its child.
   may_have_missed_one: Bool = false,
   // The PID that had been handed out last, before and after the processes were listed.
@@ -51,7 +52,7 @@ pub fn look(target: Target) -> Look {
   // The program's runs of readlink are over by now, so it's the only process to set aside.
   seen.found.retain((pid, _) => pid != own)
   seen.undecided.retain(((process, _)) => process.pid != own)
-  Look { ..seen, newest_before, newest_after }
+  Look { ..seen, is_partial: procfs.hides_some(pids), newest_before, newest_after }
 }
 
 fn read_each(pids: [Pid], target: Target) -> Readings {

@@ -315,3 +315,17 @@ test "a given process is never left out" with scenarios {
     expect result.exit_code == 1 and result == run_command(command)
   })
 }
+
+test "where the system hides processes, only given ones can leave the folder free" with scenarios {
+  with_shop(() => {
+    start(bash)
+    write_file("/proc/self/mountinfo", "3 2 0:9 / /proc rw - proc proc rw,hidepid=invisible\n")
+    command = each("/shop", "--tree /shop 200")
+    result = run_command(command)
+    expect result.exit_code == 3 and result.stdout.contains("/proc hides some from you")
+    expect run_command("/shop 200").exit_code == 0
+
+    start(FakeProcess { pid: 1, name: "init", user: 0, parent: 0 })  // So I'm exempt.
+    expect run_command(command).exit_code == 0
+  })
+}

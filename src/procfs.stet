@@ -45,6 +45,11 @@ pub fn processes() -> List<Pid> {
   io.list_names("/proc").filter_map(name => Pid.of(try name.to_int()))
 }
 
+// With `hidepid`, /proc lists only what may be inspected. Those who are exempt still see PID 1.
+pub fn hides_some(listed: [Pid]) -> Bool {
+  not listed.has(1) and read_text("/proc/self/mountinfo").contains("hidepid=")
+}
+
 // Returns the PID that was handed out last, or always 0 if /proc was mounted with `subset=pid`.
 pub fn newest_pid() -> Int {
   path: Path = "/proc/loadavg"

@@ -236,6 +236,7 @@ fn wording(survey: Survey, line: Line) -> Text {
 fn explanation(doubt: Doubt, scope: Scope) -> Text {
   match doubt {
     :unlisted(failure) => "the processes couldn't be listed: {failure.unquoted()}"
+    :hidden => "the processes couldn't all be listed: /proc hides some from you (hidepid)"
     :kept_starting => "processes kept starting, so the newest weren't checked"
     :undecided(process, failure) => {
       question = match scope {

@@ -71,7 +71,7 @@ fn Search.run(edit self, target: Target) -> List<Doubt> {
 }
 
 fn Search.doubts_of(edit self, look: Look) -> List<Doubt> {
-  var doubts = List<Doubt>()
+  var doubts: List<Doubt> = if look.is_partial { [:hidden] } else { [] }
   for (process, failure) in look.undecided.sorted_by(((process, _)) => process.pid) {
     if not @leave_out(process) { doubts.push(:undecided(process, failure)) }
   }

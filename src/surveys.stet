@@ -12,7 +12,7 @@ pub type Verdict = free | in_use | unknown
 pub type Scope = given | family | mine | everyone
 
 // Why a process that should have been checked may not have been found.
-pub type Doubt = unlisted(io.Error) | undecided(Process, io.Error) | kept_starting
+pub type Doubt = unlisted(io.Error) | hidden | undecided(Process, io.Error) | kept_starting
 
 // What was learned of one process.
 pub data Check { process: Process, owner: Process, found: Inspection }
