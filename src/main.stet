@@ -99,7 +99,14 @@ fn main() -> u8 {
       }
   }
 
-  options = cli.read<Options>("who-holds") catch e { return cli.report(e) }
+  options = cli.read<Options>("who-holds", prints_help: false) catch e {
+    if e.reason is not :help { return cli.report(e) }
+
+    // The three forms in the comment on Options take the place of the generated usage line.
+    for line in e.help[1..] { Console.print("{line}") }
+    return 0
+  }
+
   folder = Folder.scan(options.folder.path()) catch e { return io.report(2, "who-holds: {e}") }
   survey = survey_for(options, folder)
 

@@ -329,3 +329,11 @@ test "where the system hides processes, only given ones can leave the folder fre
     expect run_command(command).exit_code == 0
   })
 }
+
+test "the help leads with the form that needs no PID" with scenarios {
+  with_shop(() => {
+    result = run_command(each("--help", "-h"))
+    expect result.exit_code == 0 and result.stdout.starts_with("who-holds FOLDER  ")
+    expect result.stdout.contains("--except WHAT")
+  })
+}
