@@ -94,8 +94,7 @@ fn Search.visit_new(edit self, look: Look) -> Bool {
     if @visited.has((pid, stat.started)) { continue }
     is_left_out = @leave_out(Process { pid, name: stat.name })
     if is_left_out and not stat.is_zombie() { continue }
-    @visited.add((pid, stat.started))
-    if not is_left_out { @visit(pid, stat) }
+    @visit(pid, stat)
     has_found_new = true
   }
 
@@ -103,6 +102,8 @@ fn Search.visit_new(edit self, look: Look) -> Bool {
 }
 
 fn Search.visit(edit self, pid: Pid, stat: Stat) {
+  @visited.add((pid, stat.started))
+  if stat.is_zombie() { return }
   check = @check_found(pid, stat)
 
   // An exiting process can't be inspected, and may still hold files, but seldom for long.
