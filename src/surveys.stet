@@ -118,8 +118,35 @@ pub fn conduct(folder: Folder, processes: [Pid]) -> Survey {
   claim every gap in result.uninspected { result.names.has(gap.0) }
 
   var checks = List<Check>()
-  for pid in processes { checks.push(check(pid, folder)) }
+  for at, pid in processes {
+    invariant checks.size == at
+    invariant every done in processes[..at] {
+      any inspect(asked, inspected) returned _ { asked == done and identical(inspected, folder) }
+    }
+
+    invariant every kept in checks { is_inspected(kept, folder) and is_owned(kept) }
+    invariant every inspect(asked, _) returned found { keeps(checks, asked, found) }
+
+    checks.push(check(pid, folder))
+  }
+
   summarize(folder, checks)
+}
+
+pub spec fn is_inspected(kept: Check, folder: Folder) -> Bool {
+  any inspect(pid, inspected) returned found {
+    pid == kept.process.pid and identical(inspected, folder) and identical(found, kept.found)
+  }
+}
+
+pub spec fn is_owned(kept: Check) -> Bool {
+  any applications.owner_of(process) returned owner {
+    process.pid == kept.process.pid and owner.pid == kept.owner.pid
+  }
+}
+
+pub spec fn keeps(checks: [Check], pid: Pid, found: Inspection) -> Bool {
+  any kept in checks { kept.process.pid == pid and identical(kept.found, found) }
 }
 
 pub fn check(pid: Pid, folder: Folder, outsider: Pid? = none) -> Check {
@@ -128,6 +155,26 @@ pub fn check(pid: Pid, folder: Folder, outsider: Pid? = none) -> Check {
 }
 
 pub fn summarize(folder: Folder, checks: [Check]) -> Survey {
+  claim result.folder == folder.path and result.process_count == checks.size
+  claim result.unreadable == folder.unreadable and result.doubts.is_empty()
+
+  // Nothing that a check found is dropped, and nothing is made up.
+  claim every kept in checks { result.reports(kept.process.pid, kept.found) }
+  claim every hold in result.holds {
+    any kept in checks {
+      hold.application == kept.owner.pid
+        and any sighting in kept.found.sightings { records(hold, kept.process.pid, sighting) }
+    }
+  }
+
+  claim every gap in result.uninspected {
+    any kept in checks { kept.process.pid == gap.0 and kept.found.failure == gap.1 }
+  }
+
+  claim result.holds.is_empty() == every kept in checks { kept.found.sightings.is_empty() }
+  claim result.uninspected.is_empty() == every kept in checks { kept.found.failure is none }
+  claim result.names_all()
+
   var holds = List<Hold>(), uninspected = List<(Pid, io.Error)>(), names = Map<Pid, Text>()
   for Check { process, owner, found } in checks {
     names[process.pid] = process.name
@@ -144,6 +191,22 @@ pub fn summarize(folder: Folder, checks: [Check]) -> Survey {
     }))
   }
 
+  prove every kept in checks {
+    every sighting in kept.found.sightings {
+      any hold in holds {
+        records(hold, kept.process.pid, sighting) and hold.is_guess == sighting.is_guess
+      }
+    }
+  }
+
+  prove every hold in holds {
+    any kept in checks {
+      hold.application == kept.owner.pid and any sighting in kept.found.sightings {
+        records(hold, kept.process.pid, sighting) and hold.is_guess == sighting.is_guess
+      }
+    }
+  }
+
   Survey {
     folder: folder.path,
     process_count: checks.size,
@@ -154,7 +217,19 @@ pub fn summarize(folder: Folder, checks: [Check]) -> Survey {
   }
 }
 
-spec fn records(hold: Hold, process: Pid, sighting: Sighting) -> Bool {
+// The survey has all that this inspection found, and its failure.
+pub spec fn Survey.reports(self, pid: Pid, found: Inspection) -> Bool {
+  (every sighting in found.sightings {
+    any hold in @holds { records(hold, pid, sighting) }
+  }) and if found.failure is some(failure) { @uninspected.has((pid, failure)) }
+}
+
+pub spec fn Survey.names_all(self) -> Bool {
+  (every hold in @holds { @names.has(hold.process) and @names.has(hold.application) })
+    and every gap in @uninspected { @names.has(gap.0) }
+}
+
+pub spec fn records(hold: Hold, process: Pid, sighting: Sighting) -> Bool {
   hold.process == process
     and hold.kind == sighting.kind
     and hold.file == sighting.file
