@@ -40,6 +40,10 @@ type Kinship = given | descendant | stranger | orphan | unknown(io.Error)
 
 // Fails if the processes can't be listed.
 pub fn look(target: Target) -> Look {
+  claim if succeeds {
+    any procfs.own_process() returned own { not result.found.has(own) }
+  }
+
   own = procfs.own_process()
   newest_before = procfs.newest_pid()
   pids = procfs.processes()
@@ -55,7 +59,20 @@ pub fn look(target: Target) -> Look {
   Look { ..seen, is_partial: procfs.hides_some(pids), newest_before, newest_after }
 }
 
+spec fn is_anothers(pid: Pid, target: Target) -> Bool {
+  any procfs.users_of(asked) returned users {
+    asked == pid and target is :user(user) and users.0 != user and users.1 != user
+  }
+}
+
 fn read_each(pids: [Pid], target: Target) -> Readings {
+  claim every pid in pids {
+    result.stats.has(pid)
+      or result.failures.has(pid)
+      or result.gone.has(pid)
+      or is_anothers(pid, target)
+  }
+
   var readings = Readings {}
   for pid in pids {
     {

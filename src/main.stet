@@ -26,8 +26,6 @@ Options is cli.Cli {
   folder as "FOLDER", processes as "PID", exceptions as "--except WHAT"
 }
 
-fn Options.asks_for_search(self) -> Bool { @tree or @processes.is_empty() }
-
 // The program only looks. package.stet limits what run_readlink may run.
 claim never uses files except [files.read, procfs.run_readlink]
 claim never uses programs except [procfs.run_readlink]
@@ -75,7 +73,9 @@ fn main() -> u8 {
 
   claim before inspection.inspect(pid, _) {
     any cli.read<Options>(_, _, _, _, _) returned given {
-      given.asks_for_search() or any id in given.processes { surveys.stands_for(id, pid) }
+      given.tree
+        or given.processes.is_empty()
+        or any id in given.processes { surveys.stands_for(id, pid) }
     }
   }
 
@@ -118,7 +118,17 @@ fn main() -> u8 {
 }
 
 fn survey_for(options: Options, folder: Folder) -> Survey {
+  // With --tree or with no PID, the answer is that of a search, which leaves out what was asked.
+  claim if options.tree or options.processes.is_empty() {
+    any searches.conduct(searched, pids, exceptions) returned survey {
+      identical(survey, result)
+        and identical(searched, folder)
+        and pids.is_empty() == options.processes.is_empty()
+        and exceptions == options.exceptions
+    }
+  }
+
   given = surveys.distinct_processes(options.processes)
-  if options.asks_for_search() { return searches.conduct(folder, given, options.exceptions) }
-  surveys.conduct(folder, given)
+  if not options.tree and not given.is_empty() { return surveys.conduct(folder, given) }
+  searches.conduct(folder, given, options.exceptions)
 }

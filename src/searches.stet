@@ -58,6 +58,15 @@ pub fn conduct(folder: Folder, given: [Pid], exceptions: [Exception]) -> Survey 
     or (last looks.look returned look
       and accounts_for(look, result.left_out, result.doubts, folder))
 
+  // A search only ends with no doubts once a look has turned up nothing new.
+  claim not result.doubts.is_empty() or last Search.visit_new returned false
+
+  // A process that wasn't given is only visited if a look found it, and it isn't left out.
+  claim before Search.visit(_, pid, stat) {
+    (last looks.look returned look and look.found.get(pid) == stat)
+      and (stat.is_zombie() or not is_excepted(Process { pid, name: stat.name }, exceptions))
+  }
+
   // Only a process that the user asked to have left out is.
   claim every process in result.left_out { is_excepted(process, exceptions) }
 
@@ -153,6 +162,10 @@ fn Search.run(edit self, target: Target) -> List<Doubt> {
   claim @follows(old self)
   claim looks.look.calls.size <= 50
   claim if succeeds {
+    result.has(:kept_starting) or last Search.visit_new returned false
+  }
+
+  claim if succeeds {
     last looks.look returned look and accounts_for(look, @left_out.values(), result, @folder)
   }
 
@@ -197,6 +210,7 @@ fn Search.leave_out(edit self, process: Process) -> Bool {
 fn Search.visit_new(edit self, look: Look) -> Bool {
   claim @follows(old self)
   claim every pid, stat in look.found { @visited.has((pid, stat.started)) or @left_out.has(pid) }
+  claim result == Search.visit called
 
   var has_found_new = false
   for pid, stat in look.found {
