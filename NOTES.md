@@ -37,8 +37,9 @@
 - A new process that gets the PID of an earlier one is another process, and is checked too.
 - Children that the program inherits, as after `tail -f log & exec who-holds .`, weren't started by
   it. They're found, and aren't listed as its helpers.
-- A new process that's left out doesn't call for another look. One whose name stops matching is
-  checked after all.
+- A new process that's left out doesn't call for another look, unless it has ended. One whose name
+  stops matching is checked after all.
+- The first look is never the last, and nor is one that comes as PIDs wrap around.
 - `--except` takes a name with the report's escapes, and with or without the quotes that the report
   may put around it. It also leaves out a process that may or may not be mine or a descendant.
 - Listening sockets, file watches and descriptors in transit don't count.

@@ -1,12 +1,25 @@
 # who-holds
 
+    who-holds FOLDER
+
 Explains why a folder is still in use by your processes, and lists the gentlest steps that free it.
 It's for Linux. It only looks: it changes no file and closes nothing.
 
-    stet release -o out/who-holds
+| Command | What it checks |
+|-|-|
+| `who-holds FOLDER` | Every process whose real or effective user is you, or everyone's if you're root |
+| `who-holds --tree FOLDER PID...` | The given processes and all their descendants, whoever runs them |
+| `who-holds FOLDER PID...` | Just the given processes |
 
-Run it as `who-holds FOLDER PID...`. It checks just the processes that you give, and `pgrep -u` with
-your user name lists all of yours. To try it on your own shell:
+The first two look again for new processes until a look finds none, and give up after 50 looks. A
+found process that ends before its check is finished holds nothing, and isn't counted.
+
+A process that forbids inspection keeps the folder from being called free. To leave one out, give
+its PID or its whole name as the report shows it, as in `who-holds shop --except ssh-agent`. That
+may be repeated, and the report ends with those that were left out. Their descendants are still
+checked, and a PID that you give to be checked is never left out.
+
+Build it with `stet release -o out/who-holds`. To try it on your own shell:
 
     mkdir -p tmp/shop && cd tmp/shop && exec 3>notes.md
     ../../out/who-holds . $$
@@ -38,15 +51,27 @@ one by a deleted name, if that was in the folder or the file still has a name th
 
 | Exit code | Meaning |
 |-|-|
-| 0 | The folder is free of the given processes |
+| 0 | The folder is free of the processes that were checked |
 | 1 | It's in use. The report also lists anything that couldn't be inspected |
 | 2 | The command line is wrong, the folder can't be opened, or the report couldn't be written |
-| 3 | No hold was found, but a process or a part of the folder couldn't be inspected, or changed meanwhile |
+| 3 | No hold was found, but a process or a part of the folder couldn't be inspected, or changed meanwhile, or the processes couldn't all be found |
 
 ## Limits
 - The report is a snapshot, so run it again after you take the steps.
-- A process's children aren't checked unless you give them too. A PID that doesn't exist keeps the
+- With PIDs and no `--tree`, their children aren't checked. A given PID that doesn't exist keeps the
   folder from being called free, since it may be a typing mistake.
+- A process whose parent has ended is no longer a descendant, so `--tree` misses a daemon or a job
+  whose shell has gone. `who-holds FOLDER` finds it, if it's yours.
+- Where the system hides processes from you, as when /proc is mounted with `hidepid`, those that are
+  visible still get their steps, but the report says what it couldn't see and the folder isn't free.
+  Run it as root, or give PIDs without `--tree`.
+  - With `hidepid=1`, each process that you can't read is listed as one that may be yours or a
+    descendant. `--except` can leave those out.
+  - With `hidepid=2` or `4` they aren't listed at all, which is noticed by PID 1 being missing. So it
+    isn't noticed if PID 1 is yours.
+- Processes outside a container's PID namespace can't be seen from inside it, and aren't mentioned.
+- If /proc is mounted with `subset=pid`, a child can be missed if its parent ends just as PIDs wrap
+  around.
 - It doesn't see listening sockets, file watches, descriptors in transit on a socket, or a document
   that an editor has read and closed.
 - If there's no telling whether a name outside is a separate hard link, the hold counts. That
@@ -75,13 +100,25 @@ one by a deleted name, if that was in the folder or the file still has a name th
 **The verdict**
 - Apart from `--help`, exit code 0 means that the scan of the given folder reported nothing
   unreadable, and that for every given ID, its process's inspection reported no hold and no failure.
-  No other process is inspected.
+  With PIDs and no `--tree`, no other process is inspected. The next two points are for that form.
 - "In use" means that an inspection found a hold, and anything else that isn't free is "can't tell".
   Each has its exit code, unless the report couldn't be written.
 - The holds are just those that the inspections found, and only a name that was guessed may be
   replaced. Each is under the owner that was worked out for its process. That's the process itself,
   or else one in the same process group and control groups that isn't PID 1 or a listed launcher.
   Choosing the right one of those is only tested, and so is telling which program it runs.
+
+**With no PID, or with `--tree`**
+- Unless the report says that the listing failed, each process that the last look found was
+  inspected, was a zombie or a kernel thread, or is listed as left out. Each one that it couldn't
+  decide about is listed too. Which processes a look finds is only tested.
+- Each given process is inspected and reported. Any other inspection's holds and failure are
+  reported unless its process was then judged to have ended. That judgment is only tested.
+- No hold is made up, and each is under the owner that was worked out for its process.
+- There are at most 50 looks, and the folder is only free if the last turned up no new process to
+  check. That this catches a holder who starts a child and ends is only tested.
+- A process is only listed as left out if an `--except` matched it. The matching is only tested, and
+  so are the count and the order in the report.
 
 **Finding holds**
 - An inspection that reports no failure has checked each thread that /proc listed, or seen that it's
@@ -106,9 +143,12 @@ Scanning the folder, reading /proc and noticing when either fails, and the parts
 - Generated reports are read back as a user would read them, and their steps tried on the holds.
 - Each kind of hold is also tried on a file that's renamed or moved out during the run. Those that a
   file can have are tried by hard links and mounts, inside the folder and out.
-- Scripts run the built program on real processes, also while their files are being renamed. Btrfs,
-  overlayfs, FUSE, bind mounts, containers, root folders and other changes during a run are only
-  simulated.
+- A simulated holder starts a child and ends after each read of /proc in turn, and so does the
+  child. Descendants are compared with a plain model, on generated families.
+- Scripts run the built program on real processes, also while their files are being renamed, and
+  with `--tree` while short jobs come and go. Runs with no PID, other users, `hidepid`, reused PIDs,
+  Btrfs, overlayfs, FUSE, bind mounts, containers, root folders and other changes during a run are
+  only simulated.
 
 ## What's checked
 The compiler checks that the program only reads files, and that just one function starts or signals
