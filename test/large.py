@@ -20,6 +20,14 @@ kept = [open(f'shop/0/{file}') for file in range(500)]
 for _ in range(100): threading.Thread(target=threading.Event().wait).start()"""))
         self.check(pids, 1, ["Leave the folder"] * 100 + [f"Close ./0/{n}" for n in range(500)])
 
+    def test_large_family(self):
+        pid = self.hold("""
+import subprocess
+jobs = [subprocess.Popen(['cat'], cwd='shop' if n % 2 else '/') for n in range(500)]""")
+        self.check([pid], 1, ["Leave the folder"], flags=["--tree"])
+        report = self.check([pid], 0, [], folder="shop-old", flags=["--tree"])
+        self.assertIn("is free of the 501 processes checked.", report)
+
     def test_many_hard_links(self):
         for n in range(400):
             for folder in "shop", "shop-old":
