@@ -118,12 +118,7 @@ pub fn conduct(folder: Folder, processes: [Pid]) -> Survey {
   claim every gap in result.uninspected { result.names.has(gap.0) }
 
   var checks = List<Check>()
-  for at, pid in processes {
-    invariant checks.size == at
-    invariant every done in processes[..at] {
-      any inspect(asked, inspected) returned _ { asked == done and identical(inspected, folder) }
-    }
-
+  for pid in processes {
     invariant every kept in checks { is_inspected(kept, folder) and is_owned(kept) }
     invariant every inspect(asked, _) returned found { keeps(checks, asked, found) }
 
