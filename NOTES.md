@@ -1,12 +1,10 @@
 # Notes
 
 ## Open questions
-- **Should a folder ever be free where the system hides processes from me?** With `hidepid`, one of
-  mine that forbids inspection isn't even listed. Rule 4 forbids "free" then, so for now only PIDs
-  without `--tree` can give it.
-- **May other users' short jobs keep a folder from being free?** One that ends before its user is
-  read may have been mine, and have left a child. Rule 10 then calls for another look, so if that
-  happens in all 50, the report says that processes kept starting.
+- **Should a crowded folder's step also replace the Close steps in its subfolders?** The ticket only
+  replaces those for files directly in it. But "Close everything under ./data/" closes
+  ./data/logs/x too, so a step for that would break rule 2. For now it replaces them all, and they
+  count among its reasons. The other way to keep rule 2 is to say "directly in" instead of "under".
 
 ## Rules that must always hold
 1. Every hold that's found is released by a step of my checklist.
@@ -25,6 +23,9 @@
    out or not inspected.
 10. With no PID given, a hold isn't missed because its holder started a child and ended during the
     run.
+11. With `--each`, or where no folder is crowded, the report is the same: each name that's to be
+    closed has its own step, and every hold has a line.
+12. The verdict and the exit code are the same with and without `--each`.
 
 ## Other rules
 - With PIDs and no `--tree`, only those are checked, and `--except` has no effect. Ancestors are
@@ -39,6 +40,11 @@
   it. They're found, and aren't listed as its helpers.
 - A new process that's left out doesn't call for another look, unless it has ended. One whose name
   stops matching is checked after all.
+- Where the system hides processes from me, as with `hidepid`, only PIDs without `--tree` can give
+  "free", since one of mine that forbids inspection isn't even listed.
+- Another user's short job that ends before its user is read may have been mine, and have left a
+  child, so it calls for another look. If that happens in all 50, the report says that processes
+  kept starting, and the folder isn't free.
 - The first look is never the last, and nor is one that comes as PIDs wrap around.
 - `--except` takes a name with the report's escapes, and with or without the quotes that the report
   may put around it. It also leaves out a process that may or may not be mine or a descendant.
@@ -60,6 +66,14 @@
   A deleted file and its replacement are two files, so each has a step, though they read the same.
 - A name that was deleted from the folder gets its own step, marked "since deleted", even if the
   file has another name there.
+- A folder is crowded for an application if five or more of the Close steps that `--each` gives it
+  are for files directly in that folder. A deleted file counts where it was deleted from, and an
+  open folder in the folder above it. So the given folder, if it's open, counts nowhere.
+- Without `--each`, "Close everything under" a crowded folder replaces the application's Close steps
+  at any depth below it, and stands where the first of them stood. Of two crowded folders, one
+  inside the other, only the outer gets a step. If the folder itself is open, that keeps its step.
+- That step shows three reasons and counts the rest. They're ordered by the bytes of the path as
+  it's listed, before any escaping, then by rising PID, and then as they were found.
 - If a hold's name was deleted outside, or can't be tied to one in the folder, it's listed under a
   name by which its application holds the file, or else under any of the file's names. So "Close
   ./notes.md" can also mean closing what the application knows as shop-old/notes.md.
