@@ -1,7 +1,8 @@
 // Chooses the gentlest steps that release a folder.
+import ./crowds { Crowd, Document }
 import ./holds { FileId, Hold, Pid }
 
-pub type Action = leave | close(FileId, path: Text) | quit
+pub type Action = leave | close(FileId, path: Text) | close_under(folder: Text) | quit
 pub data Step { application: Pid, action: Action }
 
 // What taking a step does. The claims judge the checklist by this, and the code doesn't use it.
@@ -10,12 +11,14 @@ pub spec fn releases(step: Step, hold: Hold) -> Bool {
     :leave => hold.kind is :working_folder
     :close(file, path) =>
       file == hold.file and path == hold.place.path() and hold.kind is :open_file | :mapped_data
+    :close_under(folder) =>
+      crowds.is_under(hold.place.path(), folder) and hold.kind is :open_file | :mapped_data
     :quit => true
   }
 }
 
-// Returns each step with the holds that call for it.
-pub fn plan(holds: [Hold]) -> Map<Step, List<Hold>> {
+// Returns each step with the holds that call for it. With lists_each, no folder counts as crowded.
+pub fn plan(holds: [Hold], lists_each: Bool = false) -> Map<Step, List<Hold>> {
   // Every hold is covered.
   claim every hold in holds {
     any step, reasons in result { releases(step, hold) and reasons.has(hold) }
@@ -50,15 +53,18 @@ pub fn plan(holds: [Hold]) -> Map<Step, List<Hold>> {
   }
 
   quitting = must_quit(holds)
-  steps = holds.group_by(hold => step_for(hold, quitting))
+  crowded = if lists_each { Set<Crowd>() } else { crowds.find(documents_in(holds)) }
+  steps = holds.group_by(hold => step_for(hold, quitting, crowded))
 
   // Each step was chosen for some hold, and a hold is released only by the step chosen for it.
   prove every step, _ in steps {
-    any hold in holds { step == step_for(hold, quitting) }
+    any hold in holds { step == step_for(hold, quitting, crowded) }
   }
 
   prove every step, _ in steps {
-    every hold in holds { releases(step, hold) == (step == step_for(hold, quitting)) }
+    every hold in holds {
+      releases(step, hold) == (step == step_for(hold, quitting, crowded))
+    }
   }
 
   steps
@@ -91,7 +97,21 @@ fn must_quit(holds: [Hold]) -> Set<Pid> {
   applications
 }
 
-fn step_for(hold: Hold, quitting: Set<Pid>) -> Step {
-  action = if quitting.has(hold.application) { Action.quit } else { gentlest_action(hold) }
-  Step { application: hold.application, action }
+fn documents_in(holds: [Hold]) -> Set<Document> {
+  Set.of(holds.filter_map(hold => {
+    :close(file, path) = gentlest_action(hold) else return none
+    Document { application: hold.application, file, path }
+  }))
+}
+
+fn step_for(hold: Hold, quitting: Set<Pid>, crowded: Set<Crowd>) -> Step {
+  application = hold.application
+  action = if quitting.has(application) { Action.quit } else { gentlest_action(hold) }
+
+  // Closing everything under a folder covers its subfolders, so a step there would be redundant.
+  if action is :close(_, path) and crowds.outermost(crowded, application, path) is some(folder) {
+    return Step { application, action: :close_under(folder) }
+  }
+
+  Step { application, action }
 }

@@ -9,6 +9,11 @@ pub data Document { application: Pid, file: FileId, path: Text }
 
 pub data Crowd { application: Pid, folder: Text }
 
+// This is true at any depth, but not of the folder itself.
+pub spec fn is_under(path: Str, folder: Str) -> Bool {
+  path.bytes.starts_with(folder.bytes) and path.size > folder.size
+}
+
 pub fn find(documents: Set<Document>) -> Set<Crowd> {
   var counts = Map<Crowd, Int>()
   for document in documents {

@@ -1,4 +1,4 @@
-// who-holds FOLDER [PID...] [--tree] [--except WHAT]...
+// who-holds FOLDER [PID...] [--tree] [--each] [--except WHAT]...
 import cli
 import io
 import ./exceptions { Exception }
@@ -14,16 +14,18 @@ import ./procfs
 // who-holds --tree FOLDER PID...  checks the given processes and all their descendants.
 // who-holds FOLDER PID...         checks just the given processes.
 // Explains why they still use the folder, and lists the gentlest steps that free it.
+// An application's five or more files to close in one folder share a step.
 // Exits with 0 if it's free, 1 if it's in use, 2 for a mistake, and 3 if it can't tell.
 data Options {
   folder: cli.File,             // the folder to be retired
   processes: List<Pid>,         // the processes to check
   tree: Bool,                   // check their descendants too
+  lists_each: Bool,             // give each file its own step, and each hold a line
   exceptions: List<Exception>,  // leave out each found process that has this PID or name
 } where not tree or not processes.is_empty(), "--tree needs a PID"
 
 Options is cli.Cli {
-  folder as "FOLDER", processes as "PID", exceptions as "--except WHAT"
+  folder as "FOLDER", processes as "PID", lists_each as "--each", exceptions as "--except WHAT"
 }
 
 // The program only looks. package.stet limits what run_readlink may run.
@@ -82,7 +84,8 @@ fn main() -> u8 {
   // If the folder can be opened there's a survey, and its report is written, once.
   claim if Folder.scan returned _ { io.write_stdout.calls.size == 1 }
   claim before io.write_stdout(text) {
-    last survey_for returned survey and text == report.render(survey).bytes
+    last survey_for(given, _) returned survey
+      and text == report.render(survey, given.lists_each).bytes
   }
 
   // The exit code gives the verdict, unless the report was lost.
@@ -110,7 +113,7 @@ fn main() -> u8 {
   folder = Folder.scan(options.folder.path()) catch e { return io.report(2, "who-holds: {e}") }
   survey = survey_for(options, folder)
 
-  io.write_stdout(report.render(survey)) catch e {
+  io.write_stdout(report.render(survey, options.lists_each)) catch e {
     return io.report(2, "who-holds: the report was lost: {e}")
   }
 

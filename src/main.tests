@@ -334,6 +334,34 @@ test "the help leads with the form that needs no PID" with scenarios {
   with_shop(() => {
     result = run_command(each("--help", "-h"))
     expect result.exit_code == 0 and result.stdout.starts_with("who-holds FOLDER  ")
-    expect result.stdout.contains("--except WHAT")
+    expect result.stdout.contains("--except WHAT") and result.stdout.contains("--each")
+  })
+}
+
+// Starts an editor that has opened these files of data, in this order.
+fn start_in_data(names: Str) {
+  var editor = FakeProcess { pid: 300 }
+  for name in names.words() {
+    write_file("/shop/data/{name}", "")
+    editor.descriptors.push((3 + editor.descriptors.size, "/shop/data/{name}"))
+  }
+
+  start(editor)
+}
+
+fn steps_in(report: Str) -> List<Text> {
+  report.lines().filter_map(line => Text(try line.strip_prefix("  [ ] ")))
+}
+
+test "in all three forms a crowded folder gets one step, unless --each is given" with scenarios {
+  with_shop(() => {
+    start_in_data("e d c b a")
+    command = each("/shop", "--tree /shop 300", "/shop 300")
+    brief = run_command(command)
+    expect brief.exit_code == 1 and steps_in(brief.stdout) == ["Close everything under ./data/"]
+
+    full = run_command("{command} --each")
+    expect full.exit_code == 1
+    expect steps_in(full.stdout) == "e d c b a".words().map(name => "Close ./data/{name}")
   })
 }

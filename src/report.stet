@@ -25,11 +25,12 @@ type Line =
   | left_out_heading
   | left_out(Process)
 
-pub fn render(survey: Survey) -> Text {
+pub fn render(survey: Survey, lists_each: Bool = false) -> Text {
   // The text is the outline's lines, all of them and in order.
-  claim result.bytes == outline(survey).flat_map(line => wording(survey, line).bytes + ['\n'])
+  claim result.bytes
+    == outline(survey, lists_each).flat_map(line => wording(survey, line).bytes + ['\n'])
 
-  lines = outline(survey)
+  lines = outline(survey, lists_each)
   var text = ""
   for line in lines { text.add("{wording(survey, line)}\n") }
 
@@ -58,11 +59,16 @@ spec fn is_grouped(lines: [Line]) -> Bool {
   }
 }
 
-fn outline(survey: Survey) -> List<Line> {
+fn outline(survey: Survey, lists_each: Bool) -> List<Line> {
   // Each step of the plan is listed once, under its own application, and there's no other step.
-  claim every step, _ in checklist.plan(survey.holds) { times_listed(result, step) == 1 }
+  claim every step, _ in checklist.plan(survey.holds, lists_each) {
+    times_listed(result, step) == 1
+  }
+
   claim every line in result {
-    if line is :step(step, reasons) { checklist.plan(survey.holds).get(step) == reasons }
+    if line is :step(step, reasons) {
+      checklist.plan(survey.holds, lists_each).get(step) == reasons
+    }
   }
 
   claim is_grouped(result)
@@ -77,7 +83,7 @@ fn outline(survey: Survey) -> List<Line> {
   claim every process in survey.left_out { result.has(:left_out(process)) }
 
   var lines: List<Line> = [:headline]
-  lines.append(checklist_lines(checklist.plan(survey.holds)))
+  lines.append(checklist_lines(checklist.plan(survey.holds, lists_each)))
   if not survey.is_complete() { lines.append(gap_lines(survey)) }
   if survey.scope is :mine { lines.append([:blank, :other_users]) }
   if not survey.left_out.is_empty() { lines.append(left_out_lines(survey.left_out)) }
@@ -206,6 +212,7 @@ fn wording(survey: Survey, line: Line) -> Text {
     match step.action {
       :leave => result == "  [ ] Leave the folder"
       :close(..) => any hold in reasons { result == "  [ ] Close {path_of(hold.place)}" }
+      :close_under(folder) => result == "  [ ] Close everything under ./{printable(folder)}"
       :quit => result.starts_with("  [ ] Quit")
     }
   }
@@ -269,6 +276,7 @@ fn instruction(step: Step, reasons: [Hold]) -> Text {
   match step.action {
     :leave => "Leave the folder"
     :close(..) => "Close {path_of(reasons[0].place)}"
+    :close_under(folder) => "Close everything under ./{printable(folder)}"
     :quit if reasons.all(hold => hold.process == step.application) => "Quit"
     :quit => "Quit, and see that its helpers end too"
   }

@@ -59,7 +59,7 @@ fn PrintedStep.frees(self, sample: Sample) -> Bool {
 test "the printed steps release every hold, with none to spare and no needless quitting" (
   samples: List<Sample>,
 ) {
-  steps = read_steps(render(survey_of(samples)))
+  steps = read_steps(render(survey_of(samples), lists_each: true))
   for sample in samples { expect steps.count(step => step.frees(sample)) == 1 }
   for step in steps {
     freed = samples.filter(sample => step.frees(sample))

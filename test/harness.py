@@ -9,6 +9,7 @@ import unittest
 from pathlib import Path
 
 PROGRAM = os.path.abspath(os.environ["PROGRAM"])
+EACH = ["--each"]
 PR_CAPBSET_DROP = 24
 
 # A holder calls ready() once it holds its files, and ends when its input closes.

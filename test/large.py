@@ -5,7 +5,7 @@ import shutil
 import unittest
 from pathlib import Path
 
-from harness import ShopTest
+from harness import EACH, ShopTest
 
 
 class Large(ShopTest):
@@ -18,7 +18,9 @@ class Large(ShopTest):
         pids.append(self.hold("""
 kept = [open(f'shop/0/{file}') for file in range(500)]
 for _ in range(100): threading.Thread(target=threading.Event().wait).start()"""))
-        self.check(pids, 1, ["Leave the folder"] * 100 + [f"Close ./0/{n}" for n in range(500)])
+        leave = ["Leave the folder"] * 100
+        self.check(pids, 1, leave + [f"Close ./0/{n}" for n in range(500)], flags=EACH)
+        self.check(pids, 1, leave + ["Close everything under ./0/"])
 
     def test_large_family(self):
         pid = self.hold("""
@@ -35,7 +37,8 @@ jobs = [subprocess.Popen(['cat'], cwd='shop' if n % 2 else '/') for n in range(5
         theirs = "kept = [open(f'shop-old/{n}') for n in range(400)]"
         ours = "also = [open(f'shop/{n}') for n in range(0, 400, 2)]"
         self.check([self.hold(theirs)], 0, [])
-        self.check([self.hold(f"{theirs}; {ours}")], 1, [f"Close ./{n}" for n in range(0, 400, 2)])
+        steps = [f"Close ./{n}" for n in range(0, 400, 2)]
+        self.check([self.hold(f"{theirs}; {ours}")], 1, steps, flags=EACH)
 
     def test_many_threads_that_share_deleted_files(self):
         pid = self.hold("""
@@ -46,7 +49,8 @@ for _ in range(100): threading.Thread(target=threading.Event().wait).start()""")
         script = f'#!/bin/sh\necho "$3" >>runs\nexec {shutil.which("readlink")} "$@"\n'
         Path("readlink").write_text(script)
         os.chmod("readlink", 0o755)
-        self.check([pid], 1, [f"Close ./{n}" for n in range(50)], env={"PATH": os.getcwd()})
+        steps = [f"Close ./{n}" for n in range(50)]
+        self.check([pid], 1, steps, flags=EACH, env={"PATH": os.getcwd()})
         self.assertEqual(Path("runs").read_text().count("/fd/"), 50 + 100)
 
 
