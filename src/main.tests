@@ -359,6 +359,16 @@ test "in all three forms a crowded folder gets one step, unless --each is given"
     command = each("/shop", "--tree /shop 300", "/shop 300")
     brief = run_command(command)
     expect brief.exit_code == 1 and steps_in(brief.stdout) == ["Close everything under ./data/"]
+    section = """
+      editor (pid 300)
+        [ ] Close everything under ./data/
+            - it has ./data/a open
+            - it has ./data/b open
+            - it has ./data/c open
+            - and 2 more
+
+      """
+    expect brief.stdout.contains("\n\n{section}\n")
 
     full = run_command("{command} --each")
     expect full.exit_code == 1

@@ -9,6 +9,8 @@ import ./folders { Unreadable }
 import ./holds { Hold, Pid, Place }
 import ./surveys { Doubt, Scope, Survey }
 
+const shown_reasons = 3  // Of a crowded folder's step.
+
 // What a line of the report says, before it's put into words.
 type Line =
   | headline
@@ -16,6 +18,7 @@ type Line =
   | heading(application: Pid)
   | step(Step, reasons: List<Hold>)
   | reason(Hold)
+  | more_reasons(Step, count: Int)
   | last_resort
   | gaps_heading
   | uninspected(Pid, io.Error)
@@ -44,7 +47,7 @@ spec fn times_listed(lines: [Line], step: Step) -> Int {
 spec fn application_of(line: Line) -> Pid? {
   match line {
     :heading(application) => application
-    :step(step, _) => step.application
+    :step(step, _) | :more_reasons(step, _) => step.application
     :reason(hold) => hold.application
     else => none
   }
@@ -53,7 +56,7 @@ spec fn application_of(line: Line) -> Pid? {
 // Reading up from a step or a reason, each line is about the same application, up to its heading.
 spec fn is_grouped(lines: [Line]) -> Bool {
   every at, line in lines {
-    if line is :step(..) | :reason(_) {
+    if line is :step(..) | :reason(_) | :more_reasons(..) {
       at > 0 and application_of(lines[at - 1]) == application_of(line)
     }
   }
@@ -170,11 +173,21 @@ fn section(application: Pid, items: [MapEntry<Step, List<Hold>>]) -> List<Line> 
     }
 
     lines.push(:step(item.key, item.value))
-    lines.append(item.value.map(hold => Line.reason(hold)))
+    lines.append(reason_lines(item.key, item.value))
   }
 
   lines
 }
+
+fn reason_lines(step: Step, reasons: [Hold]) -> List<Line> {
+  if step.action is not :close_under(_) { return reasons.map(hold => Line.reason(hold)) }
+
+  shown = reasons.sorted_by(hold => rank(hold)).first_items(shown_reasons)
+  shown.map(hold => Line.reason(hold)) + [:more_reasons(step, reasons.size - shown.size)]
+}
+
+// A path's text has escapes for invalid UTF-8, which don't sort as the bytes that they stand for.
+fn rank(hold: Hold) -> (List<u8>, Pid) { (system.raw_name_bytes(hold.place.path()), hold.process) }
 
 fn gap_lines(survey: Survey) -> List<Line> {
   claim every gap in survey.uninspected { result.has(:uninspected(gap.0, gap.1)) }
@@ -226,6 +239,7 @@ fn wording(survey: Survey, line: Line) -> Text {
       holder = if hold.process == hold.application { "it" } else { label(survey, hold.process) }
       "      - {holder} {activity(hold)}{remark(hold.place)}"
     }
+    :more_reasons(_, count) => "      - and {count} more"
     :last_resort => "If an application has no way to leave or to close a file, quit it instead."
     :gaps_heading => "These couldn't be fully inspected, so holds may have been missed:"
     :uninspected(pid, failure) => "  {label(survey, pid)}: {failure.unquoted()}"

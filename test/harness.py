@@ -51,10 +51,12 @@ class ShopTest(unittest.TestCase):
         self.addCleanup(os.killpg, process.pid, signal.SIGKILL)
         return process
 
+    def start_holder(self, code):
+        return self.spawn(sys.executable, "-c", f"{HOLDER}\n{code}\nready()")
+
     def hold(self, code):
         """Runs Python code in a new application, and returns the PID that reported ready."""
-        process = self.spawn(sys.executable, "-c", f"{HOLDER}\n{code}\nready()")
-        return int(process.stdout.readline())
+        return int(self.start_holder(code).stdout.readline())
 
     def survey(self, pids, folder="shop", flags=(), **options):
         return subprocess.run(
