@@ -4,10 +4,57 @@ import ./holds { FileId, Kind }
 // With so few applications, files and hard links, generated holds often overlap.
 type Few = Int where 1 <= it <= 3
 
-data Sample { application: Few, is_in_helper: Bool, kind: Kind, file: Few, link: Few = 1 }
+// A sample can also hold one of these subfolders itself, since they're named as the files are.
+table Folder | prefix: Str {
+  top        | ""
+  outer      | "1/"
+  inner      | "1/2/"
+  sibling    | "1-2/"
+}
+
+data Sample {
+  application: Few,
+  is_in_helper: Bool,
+  kind: Kind,
+  file: Few,
+  link: Few = 1,
+  folder: Folder = :top,
+}
 
 fn Sample.name(self) -> Text {
-  if @link == 1 { "{@file}" } else { "{@file}-{@link}" }
+  if @link == 1 { "{@folder.prefix}{@file}" } else { "{@folder.prefix}{@file}-{@link}" }
+}
+
+// Samples seldom crowd a folder by chance, so this holds any of a folder's nine names at once.
+data Batch {
+  application: Few,
+  is_in_helper: Bool,
+  is_mapped: Bool,
+  folder: Folder,
+  held: [Bool; 9],
+}
+
+fn Batch.samples(self) -> List<Sample> {
+  var samples = List<Sample>()
+  for at, is_held in reverse @held {
+    if not is_held { continue }
+    samples.push(Sample {
+      application: @application,
+      is_in_helper: @is_in_helper,
+      kind: if @is_mapped { :mapped_data } else { :open_file },
+      file: at % 3 + 1,
+      link: at / 3 + 1,
+      folder: @folder,
+    })
+  }
+
+  samples
+}
+
+fn samples_of(batches: [Batch], extra: Sample?) -> List<Sample> {
+  var samples = batches.flat_map(batch => batch.samples())
+  if extra is some(sample) { samples.push(sample) }
+  samples
 }
 
 data PrintedStep { heading: Text, instruction: Text, reasons: List<Text> = [] }
@@ -52,8 +99,14 @@ fn PrintedStep.frees(self, sample: Sample) -> Bool {
     "Quit, and see that its helpers end too" => true
     "Quit" => not sample.is_in_helper
     "Leave the folder" => sample.kind is :working_folder
-    else => @instruction == "Close ./{sample.name()}" and sample.kind is :open_file | :mapped_data
+    else => @closes(sample.name()) and sample.kind is :open_file | :mapped_data
   }
+}
+
+fn PrintedStep.closes(self, name: Str) -> Bool {
+  @instruction == "Close ./{name}"
+    or (@instruction.strip_prefix("Close everything under ./") is some(folder)
+      and name.starts_with(folder))
 }
 
 test "the printed steps release every hold, with none to spare and no needless quitting" (
@@ -67,6 +120,69 @@ test "the printed steps release every hold, with none to spare and no needless q
     expect step.instruction.starts_with("Quit")
       == freed.any(sample => sample.kind is :output | :executable | :library | :root_folder)
   }
+}
+
+test "so do they where folders are crowded" (batches: List<Batch>, extra: Sample?) {
+  samples = samples_of(batches, extra)
+  steps = read_steps(render(survey_of(samples)))
+  for sample in samples { expect steps.count(step => step.frees(sample)) == 1 }
+  for step in steps { expect samples.any(sample => step.frees(sample)) }
+}
+
+// The next three functions are a slow model, which shortens the steps that --each prints.
+fn PrintedStep.folder(self) -> Folder? {
+  path = try @instruction.strip_prefix("Close ./")
+  Folder.all.first_where(
+    folder => path.strip_prefix(folder.prefix) is some(name) and not name.has('/')
+  )
+}
+
+fn PrintedStep.crowd_above(self, steps: [PrintedStep]) -> Folder? {
+  own = try @folder()
+  Folder.all.first_where(folder => {
+    inside = steps.count(step => step.heading == @heading and step.folder() == folder)
+    own.prefix.starts_with(folder.prefix) and inside >= 5
+  })
+}
+
+fn shortened(steps: [PrintedStep]) -> List<PrintedStep> {
+  var short = List<PrintedStep>()
+  for at, step in steps {
+    crowd = step.crowd_above(steps) else {
+      short.push(step)
+      continue
+    }
+
+    replaced =
+      steps.filter(other => other.heading == step.heading and other.crowd_above(steps) == crowd)
+    if replaced[0] != steps[at] { continue }
+    reasons = replaced.flat_map(other => other.reasons).sorted_by(reason => {
+      (
+        reason.words().first_where(word => word.starts_with("./")) else "",
+        reason.starts_with("helper"),
+      )
+    })
+
+    short.push(PrintedStep {
+      heading: step.heading,
+      instruction: "Close everything under ./{crowd.prefix}",
+      reasons: reasons[..3] + ["and {reasons.size - 3} more"],
+    })
+  }
+
+  short
+}
+
+test "the report is that of --each, with just the steps under crowded folders replaced" (
+  batches: List<Batch>,
+  extra: Sample?,
+) {
+  survey = survey_of(samples_of(batches, extra))
+  brief = render(survey)
+  full = render(survey, lists_each: true)
+  expect read_steps(brief) == shortened(read_steps(full))
+  expect brief.lines().filter(line => not line.starts_with(" "))
+    == full.lines().filter(line => not line.starts_with(" "))
 }
 
 test "each application has one heading, in the order given, with the quitting last" (
