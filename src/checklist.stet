@@ -17,6 +17,10 @@ pub spec fn releases(step: Step, hold: Hold) -> Bool {
   }
 }
 
+spec fn is_crowded(holds: [Hold], application: Pid, folder: Text) -> Bool {
+  crowds.is_crowded(documents_in(holds), Crowd { application, folder })
+}
+
 // Returns each step with the holds that call for it. With lists_each, no folder counts as crowded.
 pub fn plan(holds: [Hold], lists_each: Bool = false) -> Map<Step, List<Hold>> {
   // Every hold is covered.
@@ -49,6 +53,21 @@ pub fn plan(holds: [Hold], lists_each: Bool = false) -> Map<Step, List<Hold>> {
   claim every step, reasons in result {
     if step.action is :close(..) {
       every hold in reasons { hold.place.path() == reasons[0].place.path() }
+    }
+  }
+
+  // Only a crowded folder gets a step, and then no file under it has its own.
+  claim every step, _ in result {
+    if step.action is :close_under(folder) {
+      not lists_each and is_crowded(holds, step.application, folder)
+    }
+  }
+
+  claim every step, _ in result {
+    if step.action is :close(_, path) and not lists_each {
+      every folder: Text {
+        if crowds.is_under(path, folder) { not is_crowded(holds, step.application, folder) }
+      }
     }
   }
 
@@ -98,6 +117,16 @@ fn must_quit(holds: [Hold]) -> Set<Pid> {
 }
 
 fn documents_in(holds: [Hold]) -> Set<Document> {
+  // There's one for each step that would close a single file.
+  claim every document: Document {
+    result.has(document) == any hold in holds {
+      releases(
+        Step { application: document.application, action: :close(document.file, document.path) },
+        hold,
+      )
+    }
+  }
+
   Set.of(holds.filter_map(hold => {
     :close(file, path) = gentlest_action(hold) else return none
     Document { application: hold.application, file, path }

@@ -84,8 +84,9 @@ fn main() -> u8 {
   // If the folder can be opened there's a survey, and its report is written, once.
   claim if Folder.scan returned _ { io.write_stdout.calls.size == 1 }
   claim before io.write_stdout(text) {
-    last survey_for(given, _) returned survey
-      and text == report.render(survey, given.lists_each).bytes
+    last survey_for returned survey and any cli.read<Options>(_, _, _, _, _) returned given {
+      text == report.render(survey, given.lists_each).bytes
+    }
   }
 
   // The exit code gives the verdict, unless the report was lost.

@@ -62,6 +62,19 @@ spec fn is_grouped(lines: [Line]) -> Bool {
   }
 }
 
+// Each reason has a line, but a crowded folder's step has a count of all but three.
+spec fn explains(lines: [Line], step: Step, reasons: [Hold]) -> Bool {
+  if step.action is :close_under(_) {
+    any line in lines {
+      line is :more_reasons(counted, count)
+        and counted == step
+        and count == max(reasons.size - 3, 0)
+    }
+  } else {
+    every hold in reasons { lines.has(:reason(hold)) }
+  }
+}
+
 fn outline(survey: Survey, lists_each: Bool) -> List<Line> {
   // Each step of the plan is listed once, under its own application, and there's no other step.
   claim every step, _ in checklist.plan(survey.holds, lists_each) {
@@ -76,9 +89,22 @@ fn outline(survey: Survey, lists_each: Bool) -> List<Line> {
 
   claim is_grouped(result)
 
-  // The verdict comes first, and no hold or gap goes unmentioned.
+  claim every step, reasons in checklist.plan(survey.holds, lists_each) {
+    explains(result, step, reasons)
+  }
+
+  // The verdict comes first, and no hold or gap goes unmentioned, except under a crowded folder.
   claim result.first() is some(:headline)
-  claim every hold in survey.holds { result.has(:reason(hold)) }
+  claim if lists_each {
+    every hold in survey.holds { result.has(:reason(hold)) }
+  }
+
+  claim every hold in survey.holds {
+    result.has(:reason(hold)) or any step, _ in checklist.plan(survey.holds, lists_each) {
+      step.action is :close_under(_) and checklist.releases(step, hold)
+    }
+  }
+
   claim every gap in survey.uninspected { result.has(:uninspected(gap.0, gap.1)) }
   claim every part in survey.unreadable { result.has(:unreadable(part)) }
   claim every doubt in survey.doubts { result.has(:doubt(doubt)) }
@@ -100,10 +126,7 @@ fn checklist_lines(plan: Map<Step, List<Hold>>) -> List<Line> {
   }
 
   claim every step, _ in plan { times_listed(result, step) == 1 }
-  claim every _, reasons in plan {
-    every hold in reasons { result.has(:reason(hold)) }
-  }
-
+  claim every step, reasons in plan { explains(result, step, reasons) }
   claim every line in result {
     if line is :step(step, reasons) { plan.get(step) == reasons }
   }
@@ -120,7 +143,7 @@ fn checklist_lines(plan: Map<Step, List<Hold>>) -> List<Line> {
     }
 
     invariant every item in items {
-      _rest.has(item.key.application) or every hold in item.value { lines.has(:reason(hold)) }
+      _rest.has(item.key.application) or explains(lines, item.key, item.value)
     }
 
     invariant every line in lines {
@@ -134,7 +157,18 @@ fn checklist_lines(plan: Map<Step, List<Hold>>) -> List<Line> {
         == if step.application == application { 1 } else { 0 }
     }
 
-    lines.append(section(application, own_items))
+    added = section(application, own_items)
+    prove every item in items {
+      if explains(lines, item.key, item.value) or explains(added, item.key, item.value) {
+        explains(lines + added, item.key, item.value)
+      }
+    }
+
+    prove every item in items {
+      if item.key.application == application { own_items.has(item) }
+    }
+
+    lines.append(added)
   }
 
   if items.any(item => item.key.action is not :quit) { lines.append([:blank, :last_resort]) }
@@ -151,10 +185,7 @@ fn section(application: Pid, items: [MapEntry<Step, List<Hold>>]) -> List<Line> 
     times_listed(result, step) == items.count(item => item.key == step)
   }
 
-  claim every item in items {
-    every hold in item.value { result.has(:reason(hold)) }
-  }
-
+  claim every item in items { explains(result, item.key, item.value) }
   claim every line in result {
     if line is :step(step, reasons) {
       any item in items { item.key == step and item.value == reasons }
@@ -180,6 +211,22 @@ fn section(application: Pid, items: [MapEntry<Step, List<Hold>>]) -> List<Line> 
 }
 
 fn reason_lines(step: Step, reasons: [Hold]) -> List<Line> {
+  claim explains(result, step, reasons)
+  claim every line in result {
+    (line is :reason(hold) and reasons.has(hold))
+      or (line is :more_reasons(counted, _) and counted == step)
+  }
+
+  // The reasons that are shown and those that are counted add up to all of them.
+  claim result.sum(line => if line is :more_reasons(_, count) { count } else { 1 }) == reasons.size
+
+  // None that's only counted should have come before one that's shown.
+  claim every hold in reasons {
+    result.has(:reason(hold)) or every line in result {
+      if line is :reason(shown) { rank(shown) <= rank(hold) }
+    }
+  }
+
   if step.action is not :close_under(_) { return reasons.map(hold => Line.reason(hold)) }
 
   shown = reasons.sorted_by(hold => rank(hold)).first_items(shown_reasons)
