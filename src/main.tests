@@ -375,3 +375,18 @@ test "in all three forms a crowded folder gets one step, unless --each is given"
     expect steps_in(full.stdout) == "e d c b a".words().map(name => "Close ./data/{name}")
   })
 }
+
+test "--each changes no verdict, and nothing at all where no folder is crowded" with scenarios {
+  with_shop(() => {
+    (names, is_agent_running, exit_code) =
+      each(("", false, 0), ("", true, 3), ("a b c d", true, 1), ("a b c d e", true, 1))
+    start_in_data(names)
+    if is_agent_running { start_agent() } else { start(FakeProcess { pid: 210 }) }
+    command = each("/shop", "--tree /shop 210 300", "/shop 210 300")
+    brief = run_command(command)
+    full = run_command("--each {command}")
+    expect brief.exit_code == exit_code and full.exit_code == exit_code
+    expect brief.stdout.lines()[0] == full.stdout.lines()[0]
+    expect (brief == full) == (names != "a b c d e")
+  })
+}
