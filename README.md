@@ -42,6 +42,21 @@ That prints something like:
 | An open file, or a file mapped as data | Close that file, with a step for each of its names that's held |
 | Its executable, a library, its root folder or its redirected output | Quit, in place of any other step |
 
+When five or more of an application's Close steps are for files directly in the same folder, that
+folder is crowded, and one step takes their place:
+
+    postgres (pid 300)
+      [ ] Close everything under ./data/
+          - it has ./data/000 open
+          - it has ./data/001 open
+          - it has ./data/002 open
+          - and 297 more
+
+It shows its first three reasons, by path and then by PID, and counts the rest. It also takes the
+place of that application's Close steps in the folder's subfolders, which it would make redundant.
+For a step for each file and a line for every hold, add `--each` to any of the three forms. That
+doesn't change the verdict or the exit code.
+
 Files are recognized by device and inode, so renaming hides nothing. A file that was deleted from
 the folder and is still held counts too.
 
@@ -78,7 +93,8 @@ one by a deleted name, if that was in the folder or the file still has a name th
   happens if its path can't be checked from here, as in a container or a folder that you may not
   search, if it's being renamed, or if the file is itself a mount point.
 - Such a hold, or one by a deleted name outside, is listed under one of the file's names in the
-  folder. The application may know the file by another.
+  folder. The application may know the file by another. If you've closed everything under a crowded
+  folder and it's still in use, `--each` shows each name that's known.
 - A deleted file is known only by its path, which `readlink` is run to find. So it counts if it was
   in an earlier folder of the same path, as after `rm -rf shop; git clone`. It doesn't if its holder
   knew it only by a path outside, as through a bind mount. It can be missed if a folder above the
@@ -91,10 +107,15 @@ one by a deleted name, if that was in the folder or the file still has a name th
 **The checklist**
 - It covers every hold, and each step releases a hold that no other step does. It only quits an
   application that has a hold which leaving and closing can't release. This takes the table above
-  as what a step does, and assumes that helpers end with their application.
-- A Close step is never counted on to release a hold that's listed under another name.
+  as what a step does, and assumes that helpers end with their application. "Close everything
+  under" is taken to close files at any depth, but not the folder itself.
+- A step to close one file is never counted on to release a hold that's listed under another name.
+- Only a crowded folder gets "Close everything under", and never with `--each`. Without `--each`, no
+  file under a crowded folder has its own step.
 - The report prints each of those steps once, under its own application's PID, and in the words for
-  its action. It has a line for every hold, and for everything that couldn't be inspected.
+  its action. It has a line for everything that couldn't be inspected, and for every hold that isn't
+  under a crowded folder's step. Such a step has a line that counts all but three of its reasons.
+- Which three it shows, their order and where the step stands are only tested.
 - The spelling of names and reasons is only tested, and so is that a name can't pass for a step.
 
 **The verdict**
@@ -102,7 +123,7 @@ one by a deleted name, if that was in the folder or the file still has a name th
   unreadable, and that for every given ID, its process's inspection reported no hold and no failure.
   With PIDs and no `--tree`, no other process is inspected. The next two points are for that form.
 - "In use" means that an inspection found a hold, and anything else that isn't free is "can't tell".
-  Each has its exit code, unless the report couldn't be written.
+  Each has its exit code, with or without `--each`, unless the report couldn't be written.
 - The holds are just those that the inspections found, and only a name that was guessed may be
   replaced. Each is under the owner that was worked out for its process. That's the process itself,
   or else one in the same process group and control groups that isn't PID 1 or a listed launcher.
@@ -141,6 +162,7 @@ Scanning the folder, reading /proc and noticing when either fails, and the parts
   good. That's done for each kind of hold, on present and deleted files, in a first or second
   thread.
 - Generated reports are read back as a user would read them, and their steps tried on the holds.
+  Each is also compared with a plain model, which shortens what `--each` prints.
 - Each kind of hold is also tried on a file that's renamed or moved out during the run. Those that a
   file can have are tried by hard links and mounts, inside the folder and out.
 - A simulated holder starts a child and ends after each read of /proc in turn, and so does the

@@ -14,7 +14,7 @@ import ./procfs
 // who-holds --tree FOLDER PID...  checks the given processes and all their descendants.
 // who-holds FOLDER PID...         checks just the given processes.
 // Explains why they still use the folder, and lists the gentlest steps that free it.
-// An application's five or more files to close in one folder share a step, with three reasons.
+// Five or more files to close in one folder get one step, which shows its first three reasons.
 // Exits with 0 if it's free, 1 if it's in use, 2 for a mistake, and 3 if it can't tell.
 data Options {
   folder: cli.File,             // the folder to be retired
