@@ -104,57 +104,69 @@ one by a deleted name, if that was in the folder or the file still has a name th
   some 6 s for 200 by 1,000.
 
 ## What's proved
+The proofs are mostly about what's done with a hold once it's found. **It isn't proved that every
+hold is found, so "free" isn't proved to be true.** REVIEWS.md has cases in which it's wrong.
+
 **The checklist**
-- It covers every hold, and each step releases a hold that no other step does. It only quits an
-  application that has a hold which leaving and closing can't release. This takes the table above
-  as what a step does, and assumes that helpers end with their application. "Close everything
-  under" is taken to close files at any depth, but not the folder itself.
-- A step to close one file is never counted on to release a hold that's listed under another name.
-- Only a crowded folder gets "Close everything under", and never with `--each`. Without `--each`, no
-  file under a crowded folder has its own step.
-- The report prints each of those steps once, under its own application's PID, and in the words for
-  its action. It has a line for everything that couldn't be inspected, and for every hold that isn't
-  under a crowded folder's step. Such a step has a line that counts all but three of its reasons.
-- Which three it shows, their order and where the step stands are only tested.
-- The spelling of names and reasons is only tested, and so is that a name can't pass for a step.
+- It covers every hold that was found, and each step releases a hold that no other step does. It
+  only quits an application if leaving and closing wouldn't do.
+- That assumes that steps work as in the table above, and that helpers end with their application.
+  "Close" releases a file by just the name that's listed. "Close everything under" closes files at
+  any depth, but not the folder itself.
+- Only a crowded folder gets "Close everything under", and never with `--each`. Without `--each`, an
+  application has no step for a single file under one of its crowded folders.
+- The report prints each step once, under its own application's PID, and in the words for its
+  action. It has a line for everything that couldn't be inspected, and for every hold that isn't
+  under a crowded folder's step. For such a step, it counts all but three of the reasons.
+- The rest of the report's wording and order is only tested. That includes names and reasons, which
+  three reasons are shown, printing the count, and that a name can't pass for a step.
 
 **The verdict**
-- Apart from `--help`, exit code 0 means that the scan of the given folder reported nothing
-  unreadable, and that for every given ID, its process's inspection reported no hold and no failure.
-  With PIDs and no `--tree`, no other process is inspected. The next two points are for that form.
-- "In use" means that an inspection found a hold, and anything else that isn't free is "can't tell".
-  Each has its exit code, with or without `--each`, unless the report couldn't be written.
-- The holds are just those that the inspections found, and only a name that was guessed may be
-  replaced. Each is under the owner that was worked out for its process. That's the process itself,
-  or else one in the same process group and control groups that isn't PID 1 or a listed launcher.
-  Choosing the right one of those is only tested, and so is telling which program it runs.
+- Apart from `--help`, exit code 0 means that no part of the folder was found unreadable, and that
+  each process that you gave was inspected, with no hold found and no failure.
+- Each verdict has its exit code, with or without `--each`, unless the report couldn't be written.
+  Whether the first line says "is in use" or "may still be in use" is only tested.
+
+**Applications**
+- A process is put under itself, or under one in the same process group and control groups. That
+  other one is never PID 1, or a known shell or launcher.
+- Choosing the right one of those is only tested, and so is telling which program it runs.
+
+**With PIDs and no `--tree`**
+- No other process is inspected.
+- The verdict is "in use" just if a hold was found. Otherwise it's "can't tell" if anything couldn't
+  be inspected, and else "free".
+- No hold is dropped or made up, and a hold's name is only changed if it was a guess.
+- Handing that verdict and those holds on to the report unchanged is only tested.
 
 **With no PID, or with `--tree`**
-- Unless the report says that the listing failed, each process that the last look found was
-  inspected, was a zombie or a kernel thread, or is listed as left out. Each one that it couldn't
-  decide about is listed too. Which processes a look finds is only tested.
-- Each given process is inspected and reported. Any other inspection's holds and failure are
-  reported unless its process was then judged to have ended. That judgment is only tested.
-- No hold is made up, and each is under the owner that was worked out for its process.
-- There are at most 50 looks, and the folder is only free if the last turned up no new process to
-  check. That this catches a holder who starts a child and ends is only tested.
+- Unless the report says that the processes couldn't be listed, each one that the last look found
+  was inspected, was a zombie or a kernel thread, or is listed as left out. Any that may or may not
+  be yours, or a descendant, is listed too. Which processes a look finds is only tested.
+- Each process that you gave is inspected, and its holds and any failure are reported. So are those
+  of any other that's inspected, unless it has ended. Telling that it has ended is only tested.
+- No hold is made up.
+- There are at most 50 looks. If the last still turned up a process to check, the report has a
+  warning. That this catches a holder who starts a child and ends is only tested.
+- The folder is never called free if processes kept starting or couldn't all be found, but that's
+  only tested.
 - A process is only listed as left out if an `--except` matched it. The matching is only tested, and
-  so are the count and the order in the report.
+  so is the count of processes checked.
 
 **Finding holds**
-- An inspection that reports no failure has checked each thread that /proc listed, or seen that it's
-  no longer running. Checking a thread follows its executable, its folders and each descriptor that
-  was listed. What's made of each link, and of the mappings, is only tested.
-- A held file is matched to the folder if the scan saw it, under any name but one that was judged to
-  be a separate link. Any other is matched only if its path goes through the folder itself, which a
-  path in `shop-old` never does for `shop`.
-- Tracing a name never judges it a separate link if it goes through the folder, or is known to be
-  deleted. Telling a separate link from a bind mount is only tested.
-- A name that's in the folder, or was deleted from it, is matched as itself, and not as another of
-  the file's names. That each such name is kept and listed is only tested.
+- Unless a failure is reported, each thread that /proc listed was checked, or was no longer running.
+  Checking a thread follows its executable, its folders and each descriptor that was listed.
+- A held file that was seen in the folder counts under any name, except one that's taken for a
+  separate hard link outside. Any other file only counts if its path goes through the folder, which
+  a path in `shop-old` never does for `shop`.
+- A name is never taken for a separate hard link if it goes through the folder, or is known to be
+  deleted. Telling such a link from a bind mount is only tested.
+- A name that's in the folder, or was deleted from it, counts as itself, and not as another of the
+  file's names.
 - Examining a file whose path goes through the folder gives a hold or a failure.
-- Finding a file's identity and path is only tested. So are setting a container's files aside, and
-  what becomes of a match whose path is outside the folder.
+- The work around those rules is only tested: finding each open or mapped file's identity and path,
+  telling what kind of hold it is, and keeping each hold until its process's inspection ends. So are
+  setting a container's files aside, and what becomes of a hold whose path is outside the folder.
 
 ## What's only tested
 Scanning the folder, reading /proc and noticing when either fails, and the parts named above.
