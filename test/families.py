@@ -84,6 +84,25 @@ class Tree(FamilyTest):
             [line for line in result.stdout.splitlines() if line.startswith(" ")],
             ["  [ ] Leave the folder", "      - it is working in ./"])
 
+    def test_jobs_that_the_program_inherits_are_not_its_helpers(self):
+        jobs = "sleep 2 >shop/app.log & a=$!; sleep 2 <shop/notes.md & sleep 1"
+        for flags in "", "--tree":
+            result = self.run_shell(f'{jobs}; exec "$0" {flags} shop $a $!')
+            self.assertEqual(result.returncode, 1)
+            self.assertEqual(re.sub(r" \(pid \d+\)", "", result.stdout), f"""\
+{self.shop} is in use.
+
+sleep
+  [ ] Close ./notes.md
+      - it has ./notes.md open
+
+sleep
+  [ ] Quit
+      - it sends its output to ./app.log
+
+If an application has no way to leave or to close a file, quit it instead.
+""")
+
     def test_zombie_child_is_not_counted(self):
         p = self.hold("os.waitid(os.P_PID, os.fork() or os._exit(0), os.WEXITED | os.WNOWAIT)")
         self.assertEqual(self.check([p], 0, [], flags=TREE), self.free_of("1 process checked"))
