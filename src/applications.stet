@@ -34,6 +34,9 @@ pub fn owner_of(process: Process, outsider: Pid? = none) -> Process {
   // Nobody is told to quit a shell, the first process or another job for this process's holds.
   claim result.pid == process.pid or may_own(result, process.pid)
 
+  // Nor to quit this program, which can inherit children by `exec`.
+  claim result.pid == process.pid or is_another_program(result.pid)
+
   var owner = look_up(process.pid) catch _ { return process }
   var visited = Set.of([process.pid])  // If PIDs are reused meanwhile, parents could form a loop.
   while owner.parent is some(pid) and not visited.has(pid) and pid != outsider {
@@ -56,6 +59,10 @@ spec fn may_own(owner: Process, helper: Pid) -> Bool {
       and not launchers.has(program)
       and is_same_job(helper, found)
   }
+}
+
+spec fn is_another_program(pid: Pid) -> Bool {
+  any procfs.own_process() returned own { pid != own }
 }
 
 spec fn is_same_job(pid: Pid, other: Relative) -> Bool {
