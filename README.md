@@ -129,7 +129,7 @@ hold is found, so "free" isn't proved to be true.** REVIEWS.md has cases in whic
 
 **Applications**
 - A process is put under itself, or under one in the same process group and control groups. That
-  other one is never PID 1, or a known shell or launcher.
+  other one is never PID 1, who-holds itself, or a known shell or launcher.
 - Choosing the right one of those is only tested, and so is telling which program it runs.
 
 **With PIDs and no `--tree`**

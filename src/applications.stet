@@ -28,9 +28,8 @@ const launchers: List<Text> = [
 
 const version_chars = ascii_set("0123456789.-")
 
-// Returns the main process of the application, which is the process itself or an ancestor. The
-// outsider owns nothing, and nor does anything above it.
-pub fn owner_of(process: Process, outsider: Pid? = none) -> Process {
+// Returns the main process of the application, which is the process itself or an ancestor.
+pub fn owner_of(process: Process) -> Process {
   // Nobody is told to quit a shell, the first process or another job for this process's holds.
   claim result.pid == process.pid or may_own(result, process.pid)
 
@@ -39,11 +38,11 @@ pub fn owner_of(process: Process, outsider: Pid? = none) -> Process {
 
   var owner = look_up(process.pid) catch _ { return process }
   var visited = Set.of([process.pid])  // If PIDs are reused meanwhile, parents could form a loop.
-  while owner.parent is some(pid) and not visited.has(pid) and pid != outsider {
+  while owner.parent is some(pid) and not visited.has(pid) {
     invariant is_same_job(process.pid, owner)
 
     parent = look_up(pid) catch _ { break }
-    if not is_helper(owner, parent) { break }
+    if not is_helper(owner, parent) or may_be_this_program(pid) { break }
     visited.add(pid)
     owner = parent
   }
@@ -71,6 +70,11 @@ spec fn is_same_job(pid: Pid, other: Relative) -> Bool {
       and found.process_group == other.process_group
       and found.control_groups == other.control_groups
   }
+}
+
+fn may_be_this_program(pid: Pid) -> Bool {
+  own = procfs.own_process() catch _ { return true }
+  pid == own
 }
 
 // A shell gives each job a process group, and a desktop gives each application a control group.

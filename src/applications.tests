@@ -56,6 +56,14 @@ test "the first process doesn't own the orphans that it adopts" {
   expect owner(11) == 11
 }
 
+test "this program doesn't own the children that it inherits, and nor does what started it" {
+  start(FakeProcess { pid: 10, name: "make" })
+  start(FakeProcess { ..helper, pid: machine.own_pid, name: "who-holds" })
+  start(FakeProcess { ..helper, parent: machine.own_pid })
+  if each(false, true) { Fs.denied = ["/proc/self/status"] }
+  expect owner(11) == 11
+}
+
 test "another process group or control group is another application" {
   start(FakeProcess { pid: 10 })
   start(FakeProcess { ..helper, process_group: 11 })

@@ -17,8 +17,6 @@ const time_to_exit = 1s
 type Search {
   folder: read Folder,
   exceptions: [Exception],
-  // This program can inherit children by `exec`, and isn't their application.
-  own: Pid?,
   checks: List<Check> = [],
   visited: Set<(Pid, Int)> = Set(),  // With each one's start, since a PID can be used again.
   left_out: Map<Pid, Process> = Map(),
@@ -71,7 +69,7 @@ pub fn conduct(folder: Folder, given: [Pid], exceptions: [Exception]) -> Survey 
   claim every process in result.left_out { is_excepted(process, exceptions) }
 
   target = target_for(given)
-  var search = Search { folder, exceptions, own: procfs.own_process() catch _ { none } }
+  var search = Search { folder, exceptions }
   for at, pid in given {
     invariant search.visited.is_empty() and search.left_out.is_empty()
     invariant every done in given[..at] {
@@ -83,7 +81,7 @@ pub fn conduct(folder: Folder, given: [Pid], exceptions: [Exception]) -> Survey 
     invariant every kept in search.checks { is_inspected(kept, folder) and is_owned(kept) }
     invariant every inspect(asked, _) returned found { keeps(search.checks, asked, found) }
 
-    search.checks.push(surveys.check(pid, folder, search.own))
+    search.checks.push(surveys.check(pid, folder))
   }
 
   doubts = search.run(target) catch e { [Doubt.unlisted(e)] }
@@ -241,7 +239,7 @@ fn Search.visit(edit self, pid: Pid, stat: Stat) {
 }
 
 fn Search.check_found(self, pid: Pid, stat: Stat) -> Check {
-  if not stat.is_kernel_thread { return surveys.check(pid, @folder, @own) }
+  if not stat.is_kernel_thread { return surveys.check(pid, @folder) }
   process = Process { pid, name: stat.name }
   Check { process, owner: process, found: Inspection { sightings: [], failure: none } }
 }

@@ -144,9 +144,9 @@ pub spec fn keeps(checks: [Check], pid: Pid, found: Inspection) -> Bool {
   any kept in checks { kept.process.pid == pid and identical(kept.found, found) }
 }
 
-pub fn check(pid: Pid, folder: Folder, outsider: Pid? = none) -> Check {
+pub fn check(pid: Pid, folder: Folder) -> Check {
   process = Process.named(pid)
-  Check { process, owner: applications.owner_of(process, outsider), found: inspect(pid, folder) }
+  Check { process, owner: applications.owner_of(process), found: inspect(pid, folder) }
 }
 
 pub fn summarize(folder: Folder, checks: [Check]) -> Survey {
