@@ -62,6 +62,9 @@
 - Each hold is judged on its own, by where its name is now. A hard link outside is ruled out only if
   its path leads to the file, its parent isn't one of the folder's folders, either from here or from
   the holder's root, and neither name is a mount point. If any of that can't be checked, it counts.
+- A descriptor that has one of my files, but whose name is outside and can't be ruled out, only
+  counts if it keeps that file and name for 20 further looks. In a busy process, the name may have
+  been that of the next file to get the number.
 - A step is for a whole application: helpers that hold a file by the same name share one step.
   A deleted file and its replacement are two files, so each has a step, though they read the same.
 - A name that was deleted from the folder gets its own step, marked "since deleted", even if the

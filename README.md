@@ -179,6 +179,8 @@ Scanning the folder, reading /proc and noticing when either fails, and the parts
   file can have are tried by hard links and mounts, inside the folder and out.
 - A simulated holder starts a child and ends after each read of /proc in turn, and so does the
   child. Descendants are compared with a plain model, on generated families.
+- A simulated busy process moves on between any two system calls, while one of its descriptors
+  takes turns at being a sibling's hard link and other things.
 - Scripts run the built program on real processes, also while their files are being renamed, and
   with `--tree` while short jobs come and go. Runs with no PID, other users, `hidepid`, reused PIDs,
   Btrfs, overlayfs, FUSE, bind mounts, containers, root folders and other changes during a run are

@@ -12,6 +12,7 @@ pub data Sighting { kind: Kind, file: FileId, place: Place, is_guess: Bool }
 pub data Inspection { sightings: List<Sighting>, failure: io.Error? }
 
 const link_attempts = 10
+const steady_looks = 20
 const owner_may_write = 0o200
 
 // One of the links that /proc has for each thread.
@@ -166,7 +167,7 @@ fn Search.follow_link(edit self, thread: Pid, link: Link, is_last_attempt: Bool)
   if not @folder.shares_device_with(file) { return }
   target = (@unresolved.get((link, file)) else procfs.target_of(path)) catch e {
     // A file that the scan didn't see may have been deleted from the folder.
-    if not (is_last_attempt and @folder.has(file)) { fail e }
+    if not (is_last_attempt and @folder.has(file) and is_steady(path, file, none)) { fail e }
     return @examine(kind, file, :unknown)
   }
 
@@ -174,13 +175,29 @@ fn Search.follow_link(edit self, thread: Pid, link: Link, is_last_attempt: Bool)
   if not @examined.has((kind, file, target)) {
     name = @trace(thread, file, name_of(file, target, lookup))
     is_in_doubt =
-      @folder.has(file) and name is :current(_) | :unconfirmed(_) and not @folder.encloses(name)
-    if is_in_doubt and not is_last_attempt { fail io.error(path, :changed) }
+      @folder.has(file) and name is not :separate_link | :mounted(..) and not @folder.encloses(name)
+    may_clear_up = name is not :deleted(_) and not is_last_attempt
+    if is_in_doubt and (may_clear_up or not is_steady(path, file, target)) {
+      fail io.error(path, :changed)
+    }
+
     @examine(kind, file, name)
     @examined.add((kind, file, target))
   }
 
   if lookup != :found(file) { @unresolved[(link, file)] = target }
+}
+
+// A link's file and its name are read apart, so in a busy process the name may be another file's.
+// That can't be so if the link keeps its file, and never resolves to any other name.
+fn is_steady(link: Path, file: FileId, target: Str?) -> Bool {
+  for _ in 0..steady_looks {
+    if identify(link) != file { return false }
+    resolved = io.real_path(link) catch _ { continue }
+    if target != resolved { return false }
+  }
+
+  true
 }
 
 // A link that leads nowhere has usually been closed. But some file systems, such as FUSE and 9p,
