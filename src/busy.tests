@@ -4,6 +4,7 @@ import file_details
 import random
 import system
 import unix { FileInfo }
+import ./checklist
 import ./folders { Folder }
 import ./machine { FakeProcess, HideUnlinked, start }
 import ./surveys { Survey, conduct }
@@ -77,6 +78,44 @@ fn survey_busy(phases: [FakeProcess], pace: Int, seed: Int) -> Survey {
 }
 
 fn having(descriptors: List<(Int, Text)>) -> FakeProcess { FakeProcess { ..running, descriptors } }
+
+// The ways in which a hold can move. The file is held in every phase, and the other is outside.
+type Move = saved | swapped | hopping | mapped
+
+fn Move.phases(self, file: Text, other: Text) -> List<FakeProcess> {
+  match self {
+    :saved => [having([(0, file)]), having([(0, other), (10, file)])]
+    :swapped => [having([(3, file), (4, other)]), having([(3, other), (4, file)])]
+    :hopping => List.filled_by(8, at => having([(3 + at, file)]))
+    :mapped => [having([(3, file)]), FakeProcess { ..running, mappings: [("r--p", file)] }]
+  }
+}
+
+// What has become of the held file's name.
+type Naming = only_name | linked_outside | deleted
+
+fn Naming.path_in(self, top: Str) -> Text {
+  path = "{top}/notes.md"
+  if self is :linked_outside { file_details.make_hard_link(system.any_path(path), "/alias") }
+  if self is :deleted { machine.delete(path) } else { path }
+}
+
+test "however a hold moves about, the folder isn't free, and has one step at most" {
+  set_time_limit(120s)
+  phases = each(Move.all).phases(each(Naming.all).path_in("/shop"), "/shop-old/log")
+  survey = survey_busy(phases, pace: each(1, 4), seed: each(0..8))
+  expect survey.verdict() is not :free
+  expect checklist.plan(survey.holds).size <= 1
+}
+
+test "however a sibling's file moves about, nothing is held" {
+  set_time_limit(120s)
+  move = each(Move.all)
+  phases = move.phases(each(Naming.all).path_in("/shop-old"), "/shop-old/log")
+  survey = survey_busy(phases, pace: each(1, 4), seed: each(0..4))
+  expect survey.holds == []
+  expect survey.verdict() is :free or move is :hopping  // That file may never be caught.
+}
 
 test "whatever takes turns with a sibling's hard link under one number, nothing is held" {
   set_time_limit(120s)
