@@ -16,7 +16,7 @@
 5. A sibling folder with a similar name never counts. A hold by a name that's now in a sibling
    folder doesn't count, even if that name is a hard link of one of my files.
 6. Renaming a file or the folder doesn't hide a hold.
-7. The program only looks. It changes no file and signals none of my processes.
+7. The program only looks. It changes no file, and doesn't pause or signal any of my processes.
 8. Once I've closed each name that the checklist gives and taken its other steps, the folder is
    free.
 9. Every process that the last look finds was checked, has ended, or is named in the report as left
@@ -26,6 +26,8 @@
 11. With `--each`, or where no folder is crowded, the report is the same: each name that's to be
     closed has its own step, and every hold has a line.
 12. The verdict and the exit code are the same with and without `--each`.
+13. Being busy doesn't turn a process that holds the folder throughout into "free", nor one that
+    never holds it into "in use", within the limit that README.md gives.
 
 ## Other rules
 - With PIDs and no `--tree`, only those are checked, and `--except` has no effect. Ancestors are
@@ -51,6 +53,10 @@
 - Listening sockets, file watches and descriptors in transit don't count.
 - Every thread's descriptors are checked, however long that takes. Missing a hold is worse than
   waiting.
+- A process is busy if one of its threads ran during its check. Its busy threads then take turns at
+  the 32 further checks. Whatever any of those finds counts, even if it was only held for a moment.
+  They end early at a hold that takes quitting, so that step may not list every reason.
+- In a busy process, files that were deleted under the same name share one step.
 - A file that was deleted from an earlier folder of the same path counts, and so does that folder. A
   deleted file that its holder knew only by an outside path doesn't. On Btrfs and overlayfs, nor
   does a file that's only mapped through a deleted hard link outside, which looks like shared

@@ -100,8 +100,14 @@ one by a deleted name, if that was in the folder or the file still has a name th
   knew it only by a path outside, as through a bind mount. It can be missed if a folder above the
   given one is renamed and back during the run.
 - On Btrfs and overlayfs, a file that's only mapped through a deleted hard link outside is missed.
+- A busy process can move a hold while it's being looked at, as a shell does around each redirected
+  command, and Linux gives no snapshot. So it's checked 32 more times, and a hold is only missed if
+  it dodges every check. For one that moves between two places, as a shell's does, that's far less
+  than one run in a million. One that never stops moving among many descriptors that are all open
+  can be missed, above all if its file is deleted. If descriptors keep closing before they can be
+  followed, the process counts as not inspected.
 - Every thread's descriptors are checked, so the time grows with threads times descriptors. It's
-  some 6 s for 200 by 1,000.
+  some 6 s for 200 by 1,000. A busy process takes 1 to 2 s more for each 1,000 descriptors.
 
 ## What's proved
 The proofs are mostly about what's done with a hold once it's found. **It isn't proved that every
@@ -180,7 +186,9 @@ Scanning the folder, reading /proc and noticing when either fails, and the parts
 - A simulated holder starts a child and ends after each read of /proc in turn, and so does the
   child. Descendants are compared with a plain model, on generated families.
 - A simulated busy process moves on between any two system calls, while one of its descriptors
-  takes turns at being a sibling's hard link and other things.
+  takes turns at being a sibling's hard link and other things, or while its hold moves between
+  descriptors and mappings. Real shell loops are each surveyed 40 times, and 200 times by
+  `PROGRAM=out/who-holds slow/busy.sh`.
 - Scripts run the built program on real processes, also while their files are being renamed, and
   with `--tree` while short jobs come and go. Runs with no PID, other users, `hidepid`, reused PIDs,
   Btrfs, overlayfs, FUSE, bind mounts, containers, root folders and other changes during a run are

@@ -1,6 +1,6 @@
 // Chooses the gentlest steps that release a folder.
 import ./crowds { Crowd, Document }
-import ./holds { FileId, Hold, Pid }
+import ./holds { FileId, Hold, Pid, takes_quitting }
 
 pub type Action = leave | close(FileId, path: Text) | close_under(folder: Text) | quit
 pub data Step { application: Pid, action: Action }
@@ -90,11 +90,8 @@ pub fn plan(holds: [Hold], lists_each: Bool = false) -> Map<Step, List<Hold>> {
 }
 
 fn gentlest_action(hold: Hold) -> Action {
-  match hold.kind {
-    :working_folder => :leave
-    :open_file | :mapped_data => :close(hold.file, hold.place.path())
-    :output | :executable | :library | :root_folder => :quit
-  }
+  if takes_quitting(hold.kind) { return :quit }
+  if hold.kind is :working_folder { :leave } else { :close(hold.file, hold.place.path()) }
 }
 
 fn must_quit(holds: [Hold]) -> Set<Pid> {

@@ -408,10 +408,10 @@ test "no one call that goes wrong makes an open link in a sibling count" {
   kind: Kind = each(:open_file, :output, :executable)
   Route.link_in_sibling.start_holder(kind, :only_thread)
   folder = Folder.scan("/shop")
-  failing_call = each(0..=60)
+  failing_call = each(0..=80)
   Fs.failing_calls = [failing_call]
   expect survey_of(folder).holds == []
-  if failing_call == 60 { expect not Fs.failing_calls.is_empty() }  // Every call has had its turn.
+  if failing_call == 80 { expect not Fs.failing_calls.is_empty() }  // Every call has had its turn.
 }
 
 test "each name that's held is a reason, and has a Close step unless the process must quit" {

@@ -31,6 +31,11 @@ pub type Kind =
   | library
   | root_folder
 
+pub table takes_quitting(kind: Kind) -> Bool {
+  :working_folder or :open_file or :mapped_data      => false
+  :output or :executable or :library or :root_folder => true
+}
+
 pub data Hold {
   application: Pid,  // The main process of the application that owns the holder.
   process: Pid,

@@ -2,8 +2,9 @@
 import file_details
 import io
 import system
+import unix { Metadata }
 import ./folders { Folder, Name }
-import ./holds { FileId, Kind, Pid, Place }
+import ./holds { FileId, Kind, Pid, Place, takes_quitting }
 import ./procfs
 
 pub data Sighting { kind: Kind, file: FileId, place: Place, is_guess: Bool }
@@ -12,7 +13,10 @@ pub data Sighting { kind: Kind, file: FileId, place: Place, is_guess: Bool }
 pub data Inspection { sightings: List<Sighting>, failure: io.Error? }
 
 const link_attempts = 10
+const busy_link_attempts = 200  // Most looks at a busy thread's descriptor may fail.
 const steady_looks = 20
+const clear_rechecks = 32  // One recheck misses a shell's moving descriptor about half the time.
+const max_rechecks = 320
 const owner_may_write = 0o200
 
 // One of the links that /proc has for each thread.
@@ -25,7 +29,11 @@ type Search {
   examined: Set<(Kind, FileId, Text)> = Set(),
   // The targets that take a run of readlink, which is too slow to repeat for each thread.
   unresolved: Map<(Link, FileId), Text> = Map(),
-  mount_points: Set<Text> = Set(),  // Read when they're first needed.
+  mount_points: Set<Text> = Set(),   // Read when they're first needed.
+  numbers: Set<Int> = Set(),         // Of each descriptor that has been listed.
+  caught: Set<Link> = Set(),         // These have led to a file, at least once.
+  switches: Map<Pid, Int?> = Map(),  // Each thread's, before any was checked.
+  is_busy: Bool = false,
   has_checked_memory: Bool = false,
   has_ruled_out_by_path: Bool = false,
 }
@@ -39,10 +47,27 @@ pub fn inspect(process: Pid, folder: Folder) -> Inspection {
     search.check_process(process)
     search.check_unmoved()
   } catch e {
-    return Inspection { sightings: search.sightings.keys(), failure: e }
+    return Inspection { sightings: search.found(), failure: e }
   }
 
-  Inspection { sightings: search.sightings.keys(), failure: none }
+  Inspection { sightings: search.found(), failure: none }
+}
+
+// Nothing ties a deleted name to its file. So in a busy process it may have been paired with each
+// file that had its number, and mustn't get a step for each.
+fn Search.found(self) -> List<Sighting> {
+  if not @is_busy { return @sightings.keys() }
+  var files = Map<Text, FileId>(), merged = Set<Sighting>()
+  for sighting in @sightings {
+    file = match sighting.place {
+      :deleted_from(path) => files.get_or_insert(path, sighting.file)
+      else => sighting.file
+    }
+
+    merged.add(Sighting { ..sighting, file })
+  }
+
+  merged.keys()
 }
 
 spec fn were_threads_checked(process: Pid) -> Bool {
@@ -71,10 +96,12 @@ fn Search.check_process(edit self, process: Pid) {
 
   var has_checked_a_thread = false
   threads = procfs.threads_of(process)
+  @switches = Map.of(threads, thread => (thread, procfs.switches_of(thread) catch _ { none }))
   for at, thread in threads {
     invariant every done in threads[..at] { was_checked_or_gone(done) }
 
-    @check_thread(thread) catch e {
+    @verify_unresolved(thread)
+    _ = @check_thread(thread) catch e {
       if is_running(thread) { fail e }
       continue
     }
@@ -83,8 +110,56 @@ fn Search.check_process(edit self, process: Pid) {
     has_checked_a_thread = has_checked_a_thread or is_running(thread)
   }
 
-  if has_checked_a_thread { return }
+  if not has_checked_a_thread { return check_zombie(process) }
+  busy = procfs.threads_of(process).filter(thread => @has_run(thread) catch _ { true })
+  if not busy.is_empty() and not is_this_program(process) { @recheck(process, busy) }
+}
+
+// Whether the thread has run since the process's check began.
+fn Search.has_run(self, thread: Pid) -> Bool {
+  not (@switches.get(thread) is some(some(earlier)) and procfs.switches_of(thread) == earlier)
+}
+
+fn check_zombie(process: Pid) {
   if not procfs.stat_of(process).is_zombie() { fail io.error("/proc/{process}/task", :changed) }
+}
+
+// The program is always running, and each of its looks has a descriptor that the next can't find.
+fn is_this_program(process: Pid) -> Bool {
+  (procfs.own_process() == process) catch _ { false }
+}
+
+// A thread that ran during the check may have moved a hold out of its way, as a shell does around
+// each redirected command. /proc has no snapshot, so the busy threads take turns to be checked
+// again, until it's very unlikely that a hold dodged every time.
+fn Search.recheck(edit self, process: Pid, take threads: List<Pid>) {
+  @is_busy = true
+  var clear_count = 0
+  for turn in 0..max_rechecks {
+    // No further hold could change a step to quit.
+    if @sightings.any(sighting => takes_quitting(sighting.kind)) { return }
+    if threads.is_empty() { threads = procfs.threads_of(process).filter(is_running) }
+    if threads.is_empty() { return check_zombie(process) }
+
+    thread = threads[turn % threads.size]
+    is_clear = @recheck_thread(thread) catch e {
+      if is_running(thread) { fail e }
+      false
+    }
+
+    if not is_running(thread) { threads.retain(is_running) } else if is_clear { clear_count += 1 }
+    if clear_count == clear_rechecks { return }
+  }
+
+  fail io.error("/proc/{process}/fd", :changed)
+}
+
+// Returns false if it lists a descriptor that has always been closed before it could be followed.
+fn Search.recheck_thread(edit self, thread: Pid) -> Bool {
+  @has_checked_memory = false
+  listed = Set.of(@check_thread(thread))
+  for number in @numbers.difference(listed) { @check_link(thread, :descriptor(number)) }
+  listed.all(number => @caught.has(:descriptor(number)))
 }
 
 fn is_running(thread: Pid) -> Bool {
@@ -97,12 +172,11 @@ fn is_running(thread: Pid) -> Bool {
 }
 
 // Goes on past a link that can't be followed, so that the checklist has all that can be found, and
-// fails at the end.
-fn Search.check_thread(edit self, thread: Pid) {
+// fails at the end. Returns the descriptors that were listed.
+fn Search.check_thread(edit self, thread: Pid) -> List<Int> {
   claim if succeeds { were_links_followed(thread) }
   claim if succeeds and not old @has_checked_memory { Search.check_memory(_, thread) returned _ }
 
-  @recheck_unresolved(thread)
   var failures = List<io.Error>()
   @check_link(thread, :executable) catch e { failures.push(e) }
   @check_link(thread, :root_folder) catch e { failures.push(e) }
@@ -112,6 +186,7 @@ fn Search.check_thread(edit self, thread: Pid) {
   }
 
   descriptors = procfs.descriptors_of(thread)
+  @numbers.extend(descriptors)
   for at, descriptor in descriptors {
     invariant if failures.is_empty() {
       every done in descriptors[..at] { was_followed(thread, :descriptor(done)) }
@@ -121,10 +196,11 @@ fn Search.check_thread(edit self, thread: Pid) {
   }
 
   if failures.first() is some(failure) { fail failure }
+  descriptors
 }
 
 // A thread with its own descriptors can have the same file under the same number by another name.
-fn Search.recheck_unresolved(edit self, thread: Pid) {
+fn Search.verify_unresolved(edit self, thread: Pid) {
   if @unresolved.is_empty() { return }
   links = @unresolved.keys().map(((link, _)) => link.path_for(thread).any_links())
   if not procfs.have_targets(links, @unresolved.values()) { @unresolved.clear() }
@@ -148,10 +224,11 @@ spec fn was_followed(thread: Pid, link: Link) -> Bool {
 fn Search.check_link(edit self, thread: Pid, link: Link) {
   claim if succeeds { was_followed(thread, link) }
 
-  for attempt in 1..=link_attempts {
-    is_last_attempt = attempt == link_attempts
-    @follow_link(thread, link, is_last_attempt) catch e {
-      if is_last_attempt { fail e }
+  for attempt in 1..=busy_link_attempts {
+    has_lasted = attempt >= link_attempts
+    @follow_link(thread, link, has_lasted) catch e {
+      if attempt == busy_link_attempts { fail e }
+      if has_lasted and not (@has_run(thread) catch _ { false }) { fail e }
       continue
     }
 
@@ -160,14 +237,27 @@ fn Search.check_link(edit self, thread: Pid, link: Link) {
 }
 
 // The kernel follows these links to the file itself, even one that has no name left.
-fn Search.follow_link(edit self, thread: Pid, link: Link, is_last_attempt: Bool) {
+fn Search.follow_link(edit self, thread: Pid, link: Link, has_lasted: Bool) {
   path = link.path_for(thread).any_links()
-  file = identify(path) else return check_let_go(@folder, thread, link)
+  held = file_details.metadata(path, true) else return check_let_go(@folder, thread, link)
+  if @folder.shares_device_with(folders.id_of(held)) { @name_link(thread, link, held, has_lasted) }
+
+  @caught.add(link)
+}
+
+fn Search.name_link(edit self, thread: Pid, link: Link, held: Metadata, has_lasted: Bool) {
+  path = link.path_for(thread).any_links()
+  file = folders.id_of(held)
   kind = link.kind_for(thread)
-  if not @folder.shares_device_with(file) { return }
+
+  // With no hard link to be held by, one of the folder's files counts whatever name is found.
+  is_held = @folder.has(file) and held.links == 1
   target = (@unresolved.get((link, file)) else procfs.target_of(path)) catch e {
     // A file that the scan didn't see may have been deleted from the folder.
-    if not (is_last_attempt and @folder.has(file) and is_steady(path, file, none)) { fail e }
+    if not (is_held or (has_lasted and @folder.has(file) and is_steady(path, file, none))) {
+      fail e
+    }
+
     return @examine(kind, file, :unknown)
   }
 
@@ -176,8 +266,8 @@ fn Search.follow_link(edit self, thread: Pid, link: Link, is_last_attempt: Bool)
     name = @trace(thread, file, name_of(file, target, lookup))
     is_in_doubt =
       @folder.has(file) and name is not :separate_link | :mounted(..) and not @folder.encloses(name)
-    may_clear_up = name is not :deleted(_) and not is_last_attempt
-    if is_in_doubt and (may_clear_up or not is_steady(path, file, target)) {
+    may_clear_up = name is not :deleted(_) and not has_lasted
+    if is_in_doubt and not is_held and (may_clear_up or not is_steady(path, file, target)) {
       fail io.error(path, :changed)
     }
 
@@ -185,7 +275,7 @@ fn Search.follow_link(edit self, thread: Pid, link: Link, is_last_attempt: Bool)
     @examined.add((kind, file, target))
   }
 
-  if lookup != :found(file) { @unresolved[(link, file)] = target }
+  if lookup is not :found(_) { @unresolved[(link, file)] = target }
 }
 
 // A link's file and its name are read apart, so in a busy process the name may be another file's.

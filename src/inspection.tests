@@ -1,4 +1,4 @@
-import ./machine { FakeProcess, start }
+import ./machine { Cue, FakeProcess, Timeline, start }
 
 with Fs, Disk, FileInfo, FileControl = machine.disk()
 
@@ -187,4 +187,12 @@ test "shared memory or a sibling's deleted file doesn't count for having one of 
   name = each("/memfd:pool (deleted)", "anon_inode:[io_uring]", "/shop-old/log (deleted)")
   io.save("/proc/10/maps", "0-1 rw-s 0 fff:ff {ours.inode} {name}\n")
   expect held_by(10).is_empty()
+}
+
+test "a sleeping process is checked again just if it ran meanwhile" {
+  switches = each(0, 1)
+  start(FakeProcess { pid: 10 })
+  woken = FakeProcess { pid: 10, switches, descriptors: [(3, "/shop/log")] }
+  var timeline = Timeline { cues: [Cue { path: "/proc/10/fd", changes: [:becomes(woken)] }] }
+  with Fs = edit timeline { expect held_by(10).size == switches }
 }

@@ -32,6 +32,7 @@ pub data FakeProcess {
   process_group: Int? = none,  // By default it leads its own.
   control_group: Text = "/session.scope",
   state: Text = "S",
+  switches: Int = 0,  // How often it has gone to sleep.
   flags: Int = 0,
   thread_count: Int = 1,
   executable: Text? = none,  // By default it's in /bin, under the process's name.
@@ -53,7 +54,9 @@ pub fn start(fake: FakeProcess) {
   details = "0 0 -1 {fake.flags} 0 0 0 0 0 0 0 0 20 0 {fake.thread_count} 0 {fake.started}"
   users = "{fake.user}\t{fake.effective_user else fake.user}\t{me}\t{me}"
   io.save("/proc/{pid}/stat", "{pid} ({fake.name}) {fake.state} {family} {details}\n")
-  io.save("/proc/{pid}/status", "Name:\tfake\nTgid:\t{process}\nUid:\t{users}\n")
+  switches = "voluntary_ctxt_switches:\t{fake.switches}\nnonvoluntary_ctxt_switches:\t0"
+  status = "Name:\tfake\nState:\t{fake.state}\nTgid:\t{process}\nUid:\t{users}\n{switches}\n"
+  io.save("/proc/{pid}/status", status)
   io.save("/proc/{pid}/cgroup", "0::{fake.control_group}\n")
   io.save("/proc/{pid}/mountinfo", mount_line("/"))
   if fake.state == "Z" { return io.save("/proc/{pid}/maps", "") }  // It has let go of everything.

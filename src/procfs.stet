@@ -92,6 +92,10 @@ pub fn stat_of(thread: Pid) -> Stat {
   parse_stat(read_text(path)) else fail io.error(path, :unsupported)
 }
 
+// Returns how often the thread has left a processor, or none if it's running or doesn't say. So if
+// that's the same number twice, it hasn't run in between.
+pub fn switches_of(thread: Pid) -> Int? { parse_switches(read_text("/proc/{thread}/status")) }
+
 pub fn mappings_of(thread: Pid) -> List<Mapping> {
   path: Path = "/proc/{thread}/maps"
   text = read_text(path)
@@ -167,17 +171,23 @@ fn parse_stat(text: Str) -> Stat? {
 }
 
 // Returns the process that a thread belongs to, from the thread's `status` file.
-fn parse_process_id(status: Str) -> Pid? {
-  (_, rest) = status.cut_text("\nTgid:")
-  digits = try (try rest).words().first()
-  Pid.of(try digits.to_int())
-}
+fn parse_process_id(status: Str) -> Pid? { Pid.of(try field_in(status, "Tgid")?.to_int()) }
 
 fn parse_users(status: Str) -> (Int, Int)? {
   (_, rest) = status.cut_text("\nUid:")
   [real, effective, ..] = (try rest).cut('\n').0.words().list() else return none
   (try real.to_int(), try effective.to_int())
 }
+
+fn parse_switches(status: Str) -> Int? {
+  if try field_in(status, "State") == "R" { return none }
+  voluntary = try field_in(status, "voluntary_ctxt_switches")?.to_int()
+  forced = try field_in(status, "nonvoluntary_ctxt_switches")?.to_int()
+  voluntary.checked_add(forced)
+}
+
+// Returns the first word after a label that begins a line, other than the first line.
+fn field_in(text: Str, label: Str) -> Str? { text.cut_text("\n{label}:").1?.words().first() }
 
 // Reads a line such as "7f00-7f10 r-xp 00002000 fe:00 247766    /usr/lib/libz.so".
 fn parse_mapping(line: Str) -> Mapping? {

@@ -28,6 +28,12 @@ expect parse_process_id("Name:\tcc\n") is none
 expect parse_users("Name:\tUid: 9 9\nUid:\t1000\t0\t1\t2\nGid:\t3\t3\t3\t3\n") == (1000, 0)
 expect parse_users("Name:\tcc\nUid:\t1000\n3\n") is none
 
+const switches = "voluntary_ctxt_switches:\t40\nnonvoluntary_ctxt_switches:\t2\n"
+
+expect parse_switches("Name:\tState: R\nState:\tS (sleeping)\n{switches}") == 42
+expect parse_switches("Name:\tcc\nState:\tR (running)\n{switches}") is none
+expect parse_switches("Name:\tcc\nState:\tS (sleeping)\n") is none
+
 test "a mapping's path keeps its spaces and line breaks" {
   expect parse_mapping(`7f00-7f10 r-xp 00002000 fe:00 247766     /my  shop/a\012b.so `) == Mapping {
     file: FileId { device: 65024, inode: 247766 },

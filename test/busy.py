@@ -1,6 +1,7 @@
 #!/usr/bin/env python3
 """Runs the built program many times on real processes that never pause."""
 import collections
+import os
 import shutil
 import subprocess
 import time
@@ -8,6 +9,7 @@ import unittest
 
 from harness import ShopTest
 
+RUNS = int(os.environ.get("RUNS", 40))  # slow/busy.sh asks for more.
 WRITER = 'while read l; do echo "$l" >> out.txt; done < big.txt > {log}'
 READER = "while read l; do read up < /proc/uptime; done < shop/big.txt"
 
@@ -32,7 +34,7 @@ while True:
     def exit_codes(self, pid, runs):
         return collections.Counter(self.survey([pid]).returncode for _ in range(runs))
 
-    def check_held(self, pid, step, reason, runs=200, flags=()):
+    def check_held(self, pid, step, reason, runs=RUNS, flags=()):
         """Expects that no run says "free", and that nearly all find the one step."""
         results = [self.survey([pid], flags=flags) for _ in range(runs)]
         self.assertLessEqual({result.returncode for result in results}, {1, 3})
@@ -43,7 +45,7 @@ while True:
             self.assertIn(f"  [ ] {step}\n", report)
             self.assertIn(f"      - it {reason}\n", report)
 
-    def check_free(self, pid, runs=200):
+    def check_free(self, pid, runs=RUNS):
         codes = self.exit_codes(pid, runs)
         self.assertEqual(codes[1], 0)
         self.assertGreaterEqual(codes[0], runs * 0.95)
@@ -69,6 +71,17 @@ class Holders(BusyTest):
         pid = self.start_loop("dash", READER, "shop/big.txt")
         self.check_held(pid, "Close ./big.txt", "has ./big.txt open")
 
+    def test_second_thread_that_keeps_moving_a_deleted_file(self):
+        pid = self.hold("""
+def hop(number):
+    while True:
+        moved = os.dup(number)
+        os.close(number)
+        number = moved
+threading.Thread(target=hop, args=[os.open('shop/notes', os.O_RDONLY)]).start()
+os.remove('shop/notes')""")
+        self.assertLessEqual(set(self.exit_codes(pid, RUNS)), {1, 3})
+
 
 class Bystanders(BusyTest):
     def test_siblings_reader_with_temporary_files(self):
@@ -76,7 +89,7 @@ class Bystanders(BusyTest):
         pid = self.churn("""
     with open('shop-old/notes') as file: text = file.read()
     with tempfile.TemporaryFile('w', dir='.') as scratch: scratch.write(text)""")
-        self.check_free(pid, runs=500)
+        self.check_free(pid, runs=RUNS * 5 // 2)
 
     def test_script_whose_output_is_beside_the_folder(self):
         self.check_free(self.start_loop("bash", WRITER.format(log="app.log"), "big.txt"))
