@@ -36,6 +36,7 @@ pub data FakeProcess {
   flags: Int = 0,
   thread_count: Int = 1,
   executable: Text? = none,  // By default it's in /bin, under the process's name.
+  arguments: List<Text> = [],
   working_folder: Text = "/",
   root_folder: Text = "/",
   descriptors: List<(Int, Text)> = [],
@@ -59,7 +60,13 @@ pub fn start(fake: FakeProcess) {
   io.save("/proc/{pid}/status", status)
   io.save("/proc/{pid}/cgroup", "0::{fake.control_group}\n")
   io.save("/proc/{pid}/mountinfo", mount_line("/"))
-  if fake.state == "Z" { return io.save("/proc/{pid}/maps", "") }  // It has let go of everything.
+  if fake.state == "Z" {  // It has let go of everything.
+    io.save("/proc/{pid}/cmdline", "")
+    return io.save("/proc/{pid}/maps", "")
+  }
+
+  words = [fake.name] + fake.arguments
+  io.save("/proc/{pid}/cmdline", words.map(word => "{word}\0").join(""))
 
   lines = fake.mappings.map(((permissions, path)) => mapping_line(permissions, path))
   io.save("/proc/{pid}/maps", lines.join("") + "0-1 rw-p 0 00:00 0    [stack]\n")
