@@ -1,10 +1,10 @@
 # Notes
 
 ## Open questions
-- **Should a crowded folder's step also replace the Close steps in its subfolders?** The ticket only
-  replaces those for files directly in it. But "Close everything under ./data/" closes
-  ./data/logs/x too, so a step for that would break rule 2. For now it replaces them all, and they
-  count among its reasons. The other way to keep rule 2 is to say "directly in" instead of "under".
+- **Should a file count as a script if an option has already named the program?** In
+  `python3 -mviewer shop/notes.md`, with no space after `-m`, the first argument without a `-` is the
+  document. The rule for scripts says "Quit", though rule 14 is against it. For now the simple rule
+  is followed, since an exception would take a list of each interpreter's options.
 
 ## Rules that must always hold
 1. Every hold that's found is released by a step of my checklist.
@@ -15,7 +15,7 @@
    Nor is it free if they couldn't all be found.
 5. A sibling folder with a similar name never counts. A hold by a name that's now in a sibling
    folder doesn't count, even if that name is a hard link of one of my files.
-6. Renaming a file or the folder doesn't hide a hold.
+6. Renaming a file or the folder doesn't hide a hold, except a script that's known only by its path.
 7. The program only looks. It changes no file, and doesn't pause or signal any of my processes.
 8. Once I've closed each name that the checklist gives and taken its other steps, the folder is
    free.
@@ -28,6 +28,7 @@
 12. The verdict and the exit code are the same with and without `--each`.
 13. Being busy doesn't turn a process that holds the folder throughout into "free", nor one that
     never holds it into "in use", within the limit that README.md gives.
+14. I'm never told to quit a viewer or an editor just because its command line names one of my files.
 
 ## Other rules
 - With PIDs and no `--tree`, only those are checked, and `--except` has no effect. Ancestors are
@@ -56,6 +57,11 @@
 - A process is busy if one of its threads ran during its check. Its busy threads then take turns at
   the 32 further checks. Whatever any of those finds counts, even if it was only held for a moment.
   They end early at a hold that takes quitting, so that step may not list every reason.
+- An interpreter's version is any digits, dots and hyphens at the end of its name. It's still an
+  interpreter once an upgrade has deleted it.
+- A script's path means what it does to its interpreter: it starts at that one's root or working
+  folder, and /dev/stdin, /dev/fd and /proc/self are its own. If I may not look the path up, the
+  process counts as not inspected.
 - In a busy process, files that were deleted under the same name share one step.
 - A file that was deleted from an earlier folder of the same path counts, and so does that folder. A
   deleted file that its holder knew only by an outside path doesn't. On Btrfs and overlayfs, nor

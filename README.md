@@ -40,7 +40,11 @@ That prints something like:
 |-|-|
 | Its working folder | Leave the folder |
 | An open file, or a file mapped as data | Close that file, with a step for each of its names that's held |
-| Its executable, a library, its root folder or its redirected output | Quit, in place of any other step |
+| Its executable, its script, a library, its root folder or its redirected output | Quit, in place of any other step |
+
+A process is running a script if its executable's name, less any version at its end, is python, node,
+perl, ruby, php, sh, bash, dash or zsh, and its first argument that doesn't begin with `-` is the
+path of a regular file in the folder. A relative path starts at its present working folder.
 
 When five or more of an application's Close steps are for files directly in the same folder, that
 folder is crowded, and one step takes their place:
@@ -57,8 +61,8 @@ place of that application's Close steps in the folder's subfolders, which it wou
 For a step for each file and a line for every hold, add `--each` to any of the three forms. That
 doesn't change the verdict or the exit code.
 
-Files are recognized by device and inode, so renaming hides nothing. A file that was deleted from
-the folder and is still held counts too.
+Files are recognized by device and inode, so renaming hides nothing but a script. A file that was
+deleted from the folder and is still held counts too.
 
 A hold doesn't count if it's by a separate hard link that lies outside the folder and still exists,
 as in a copy made by `cp -al`. A hold through a symbolic link or a bind mount does count. So does
@@ -100,6 +104,10 @@ one by a deleted name, if that was in the folder or the file still has a name th
   knew it only by a path outside, as through a bind mount. It can be missed if a folder above the
   given one is renamed and back during the run.
 - On Btrfs and overlayfs, a file that's only mapped through a deleted hard link outside is missed.
+- A script is known only by that path. So it may be missed after a rename, a deletion or a change of
+  working folder, if the process rewrites its arguments, or if it's in a container and the path goes
+  through an absolute symbolic link. No option is understood: `python3 -W ignore shop/serve.py` is
+  missed, and in `perl -neprint shop/log` the log is taken for a script.
 - A busy process can move a hold while it's being looked at, as a shell does around each redirected
   command, and Linux gives no snapshot. So it's checked 32 more times, and a hold is only missed if
   it dodges every check. For one that moves between two places, as a shell's does, that's far less
@@ -162,6 +170,8 @@ hold is found, so "free" isn't proved to be true.** REVIEWS.md has cases in whic
 **Finding holds**
 - Unless a failure is reported, each thread that /proc listed was checked, or was no longer running.
   Checking a thread follows its executable, its folders and each descriptor that was listed.
+- A script is only looked for if the executable is one of those interpreters. Reading its name,
+  choosing the argument and following its path are only tested.
 - A held file that was seen in the folder counts under any name, except one that's taken for a
   separate hard link outside. Any other file only counts if its path goes through the folder, which
   a path in `shop-old` never does for `shop`.
@@ -185,6 +195,7 @@ Scanning the folder, reading /proc and noticing when either fails, and the parts
   file can have are tried by hard links and mounts, inside the folder and out.
 - A simulated holder starts a child and ends after each read of /proc in turn, and so does the
   child. Descendants are compared with a plain model, on generated families.
+- Drawn command lines, of interpreters and of other programs, name files by each kind of path.
 - A simulated busy process moves on between any two system calls, while one of its descriptors
   takes turns at being a sibling's hard link and other things, or while its hold moves between
   descriptors and mappings. Real shell loops are each surveyed 40 times, and 200 times by

@@ -26,7 +26,7 @@ const launchers: List<Text> = [
   "gnome-shell", "plasmashell", "cinnamon", "mate-panel", "xfce4-panel", "xfce4-session",
 ]
 
-const version_chars = ascii_set("0123456789.-")
+pub const version_chars = ascii_set("0123456789.-")
 
 // Returns the main process of the application, which is the process itself or an ancestor.
 pub fn owner_of(process: Process) -> Process {
@@ -98,9 +98,8 @@ fn look_up(pid: Pid) -> Relative {
 }
 
 // A shell that runs a script is named after the script, so its executable is the better guide. That
-// may have been deleted by an upgrade, and may have a version in its name, as ksh93 has.
+// may have a version in its name, as ksh93 has.
 fn program_of(pid: Pid) -> Text? {
-  path = procfs.target_of(procfs.executable_link(pid)) catch _ { return none }
-  file_name = try path.trim_suffix(" (deleted)").cut_last('/').1
+  file_name = procfs.program_of(pid) catch _ { return none }
   file_name.trim_chars(version_chars)
 }

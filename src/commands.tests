@@ -1,4 +1,5 @@
 // Inspects processes with all kinds of command line, to see which are running a script.
+import exec { FakeExec, FakeStreams, Script, Scripts }
 import file_details
 import io
 import system
@@ -7,6 +8,7 @@ import ./machine { FakeProcess, start }
 import ./surveys { Survey, conduct }
 
 with Fs, Disk, FileInfo, FileControl = machine.disk()
+with Exec, Scripts = FakeExec.new(), Net = FakeStreams.new()
 
 // An argument of a process that works in /home, and the folder's regular file that it leads to.
 table Word      | text: Str               | script: Str? {
@@ -75,6 +77,7 @@ test "no other program holds anything by its command line" (words: List<Word>) {
 
 test "whichever call fails, a script isn't overlooked" {
   start_command("python3", [each(Word.all.filter(word => word.script is not none))])
+  Exec.register("readlink", Script { code: 1 })
   folder = Folder.scan("/shop")
   for length in [1, 10, 1000] {
     for position in 0..100 {

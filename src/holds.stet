@@ -26,8 +26,8 @@ pub type Kind =
   | working_folder
   | open_file
   | mapped_data
-  | output  // Standard output or standard error is redirected to the file.
-  | executable
+  | output      // Standard output or standard error is redirected to the file.
+  | executable  // Or the script that an interpreter is running.
   | library
   | root_folder
 

@@ -6,6 +6,7 @@ import unix { Metadata }
 import ./folders { Folder, Name }
 import ./holds { FileId, Kind, Pid, Place, takes_quitting }
 import ./procfs
+import ./scripts
 
 pub data Sighting { kind: Kind, file: FileId, place: Place, is_guess: Bool }
 
@@ -19,8 +20,8 @@ const clear_rechecks = 32  // One recheck misses a shell's moving descriptor abo
 const max_rechecks = 320
 const owner_may_write = 0o200
 
-// One of the links that /proc has for each thread.
-type Link = executable | root_folder | working_folder | descriptor(Int)
+// One of the links that /proc has for each thread, or a path through one of them.
+type Link = executable | root_folder | working_folder | descriptor(Int) | script(path: Text)
 
 type Search {
   folder: read Folder,
@@ -176,12 +177,18 @@ fn is_running(thread: Pid) -> Bool {
 fn Search.check_thread(edit self, thread: Pid) -> List<Int> {
   claim if succeeds { were_links_followed(thread) }
   claim if succeeds and not old @has_checked_memory { Search.check_memory(_, thread) returned _ }
+  claim if succeeds and not old @has_checked_memory { Search.check_script(_, thread) returned _ }
 
   var failures = List<io.Error>()
+  is_first = not @has_checked_memory  // Threads share their memory, and so their arguments too.
   @check_link(thread, :executable) catch e { failures.push(e) }
+  if is_first {
+    @check_script(thread) catch e { failures.push(e) }
+  }
+
   @check_link(thread, :root_folder) catch e { failures.push(e) }
   @check_link(thread, :working_folder) catch e { failures.push(e) }
-  if not @has_checked_memory {
+  if is_first {
     @check_memory(thread) catch e { failures.push(e) }
   }
 
@@ -197,6 +204,20 @@ fn Search.check_thread(edit self, thread: Pid) -> List<Int> {
 
   if failures.first() is some(failure) { fail failure }
   descriptors
+}
+
+fn Search.check_script(edit self, thread: Pid) {
+  path = scripts.path_of(thread) else return
+
+  // An argument that's too long to be a path is code, as after `-c`.
+  found = file_details.metadata(
+    system.any_path(path),
+    true,
+  ) catch io.Error { reason: :invalid, .. } {
+    return
+  }
+
+  if found?.kind == :file { @check_link(thread, :script(path)) }
 }
 
 // A thread with its own descriptors can have the same file under the same number by another name.
@@ -294,6 +315,7 @@ fn is_steady(link: Path, file: FileId, target: Str?) -> Bool {
 // may say that a deleted file is missing while it's still held.
 fn check_let_go(folder: Folder, thread: Pid, link: Link) {
   if link is :executable { return }  // A kernel thread has none, and any other is mapped too.
+  if link is :script(_) { return }   // It's only known by its path.
   path = link.path_for(thread).any_links()
   if file_details.metadata(path, false) is none or not is_running(thread) { return }
   target = procfs.target_of(path)
@@ -306,12 +328,13 @@ fn Link.path_for(self, thread: Pid) -> Path {
     :root_folder => "/proc/{thread}/root"
     :working_folder => "/proc/{thread}/cwd"
     :descriptor(number) => "/proc/{thread}/fd/{number}"
+    :script(path) => system.any_path(path)
   }
 }
 
 fn Link.kind_for(self, thread: Pid) -> Kind {
   match self {
-    :executable => :executable
+    :executable | :script(_) => :executable
     :root_folder => :root_folder
     :working_folder => :working_folder
     :descriptor(1 | 2) if is_writable(@path_for(thread)) => :output

@@ -121,6 +121,18 @@ pub fn executable_link(thread: Pid) -> Path {
   link.any_links()
 }
 
+// Returns the executable's file name, even if an upgrade has deleted it.
+pub fn program_of(thread: Pid) -> Text {
+  link = executable_link(thread)
+  path = target_of(link)
+  path.trim_suffix(" (deleted)").cut_last('/').1 else fail io.error(link, :unsupported)
+}
+
+// These follow the program's name. A zombie or a kernel thread has none.
+pub fn arguments_of(thread: Pid) -> List<Text> {
+  parse_arguments(read_text("/proc/{thread}/cmdline"))
+}
+
 // Returns the path that the kernel gives for a link's file. Stet can resolve a link in /proc but
 // can't read one, so for a path that doesn't resolve, as a deleted file's doesn't, readlink is run.
 pub fn target_of(link: Path) -> Text {
@@ -177,6 +189,11 @@ fn parse_users(status: Str) -> (Int, Int)? {
   (_, rest) = status.cut_text("\nUid:")
   [real, effective, ..] = (try rest).cut('\n').0.words().list() else return none
   (try real.to_int(), try effective.to_int())
+}
+
+fn parse_arguments(command_line: Str) -> List<Text> {
+  rest = command_line.trim_suffix("\0").cut('\0').1 else return []
+  rest.split('\0').map(argument => Text(argument))
 }
 
 fn parse_switches(status: Str) -> Int? {

@@ -28,6 +28,10 @@ expect parse_process_id("Name:\tcc\n") is none
 expect parse_users("Name:\tUid: 9 9\nUid:\t1000\t0\t1\t2\nGid:\t3\t3\t3\t3\n") == (1000, 0)
 expect parse_users("Name:\tcc\nUid:\t1000\n3\n") is none
 
+expect parse_arguments("sh\0-c\0\0a b\0") == ["-c", "", "a b"]
+expect parse_arguments("a new title: shop/x").is_empty()
+expect parse_arguments("").is_empty()
+
 const switches = "voluntary_ctxt_switches:\t40\nnonvoluntary_ctxt_switches:\t2\n"
 
 expect parse_switches("Name:\tState: R\nState:\tS (sleeping)\n{switches}") == 42
