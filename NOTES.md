@@ -51,7 +51,8 @@
 - The first look is never the last, and nor is one that comes as PIDs wrap around.
 - `--except` takes a name with the report's escapes, and with or without the quotes that the report
   may put around it. It also leaves out a process that may or may not be mine or a descendant.
-- Listening sockets, file watches and descriptors in transit don't count.
+- Listening sockets, file watches, descriptors in transit and waiting to open a named pipe don't
+  count.
 - Every thread's descriptors are checked, however long that takes. Missing a hold is worse than
   waiting.
 - A process is busy if one of its threads ran during its check. Its busy threads then take turns at
@@ -62,7 +63,7 @@
 - A script's path means what it does to its interpreter: it starts at that one's root or working
   folder, and /dev/stdin, /dev/fd and /proc/self are its own. If I may not look the path up, the
   process counts as not inspected.
-- In a busy process, files that were deleted under the same name share one step.
+- In a busy process, or in a ring, files that were deleted under the same name share one step.
 - A file that was deleted from an earlier folder of the same path counts, and so does that folder. A
   deleted file that its holder knew only by an outside path doesn't. On Btrfs and overlayfs, nor
   does a file that's only mapped through a deleted hard link outside, which looks like shared

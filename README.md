@@ -39,7 +39,7 @@ That prints something like:
 | What an application has in the folder | Its step |
 |-|-|
 | Its working folder | Leave the folder |
-| An open file, or a file mapped as data | Close that file, with a step for each of its names that's held |
+| An open file, even through io_uring, or a file mapped as data | Close that file, with a step for each of its names that's held |
 | Its executable, its script, a library, its root folder or its redirected output | Quit, in place of any other step |
 
 A process is running a script if its executable's name, less any version at its end, is python, node,
@@ -108,6 +108,12 @@ one by a deleted name, if that was in the folder or the file still has a name th
   working folder, if the process rewrites its arguments, or if it's in a container and the path goes
   through an absolute symbolic link. No option is understood: `python3 -W ignore shop/serve.py` is
   missed, and in `perl -neprint shop/log` the log is taken for a script.
+- A file that's registered with an io_uring is known only by the path that the ring lists. The
+  process counts as not inspected if its files can't be told: if the ring is too busy to list them,
+  is mapped but has no descriptor, or lists a name that isn't a whole path, as older kernels do, or
+  that can't be looked up. So it does if a name was deleted outside the folder on the same file
+  system, and no descriptor has it. A ring with neither a descriptor nor a mapping is missed, and so
+  is a file that's only held by a request in progress.
 - A busy process can move a hold while it's being looked at, as a shell does around each redirected
   command, and Linux gives no snapshot. So it's checked 32 more times, and a hold is only missed if
   it dodges every check. For one that moves between two places, as a shell's does, that's far less
@@ -196,6 +202,8 @@ Scanning the folder, reading /proc and noticing when either fails, and the parts
 - A simulated holder starts a child and ends after each read of /proc in turn, and so does the
   child. Descendants are compared with a plain model, on generated families.
 - Drawn command lines, of interpreters and of other programs, name files by each kind of path.
+- Drawn rings list files in each way that a kernel names them. Real ones are tried where the system
+  allows io_uring.
 - A simulated busy process moves on between any two system calls, while one of its descriptors
   takes turns at being a sibling's hard link and other things, or while its hold moves between
   descriptors and mappings. Real shell loops are each surveyed 40 times, and 200 times by

@@ -1,4 +1,6 @@
 // Finds what one process holds in a folder.
+part rings
+
 import file_details
 import io
 import system
@@ -30,10 +32,13 @@ type Search {
   examined: Set<(Kind, FileId, Text)> = Set(),
   // The targets that take a run of readlink, which is too slow to repeat for each thread.
   unresolved: Map<(Link, FileId), Text> = Map(),
-  mount_points: Set<Text> = Set(),   // Read when they're first needed.
-  numbers: Set<Int> = Set(),         // Of each descriptor that has been listed.
-  caught: Set<Link> = Set(),         // These have led to a file, at least once.
-  switches: Map<Pid, Int?> = Map(),  // Each thread's, before any was checked.
+  mount_points: Set<Text> = Set(),            // Read when they're first needed.
+  numbers: Set<Int> = Set(),                  // Of each descriptor that has been listed.
+  caught: Set<Link> = Set(),                  // These have led to a file, at least once.
+  switches: Map<Pid, Int?> = Map(),           // Each thread's, before any was checked.
+  is_ring: Map<(Int, FileId), Bool> = Map(),  // For each descriptor that's no kind of file.
+  mapped_rings: Set<Int> = Set(),             // By inode.
+  deleted_in_rings: Set<Text> = Set(),        // Names outside the folder, on its file systems.
   is_busy: Bool = false,
   has_checked_memory: Bool = false,
   has_ruled_out_by_path: Bool = false,
@@ -46,6 +51,7 @@ pub fn inspect(process: Pid, folder: Folder) -> Inspection {
   var search = Search { folder }
   {
     search.check_process(process)
+    search.check_rings_told(process)
     search.check_unmoved()
   } catch e {
     return Inspection { sightings: search.found(), failure: e }
@@ -54,21 +60,22 @@ pub fn inspect(process: Pid, folder: Folder) -> Inspection {
   Inspection { sightings: search.found(), failure: none }
 }
 
-// Nothing ties a deleted name to its file. So in a busy process it may have been paired with each
-// file that had its number, and mustn't get a step for each.
+// Nothing ties a deleted name to its file. A ring gives only the name, and in a busy process it may
+// have been paired with each file that had its number. It mustn't get a step for each.
 fn Search.found(self) -> List<Sighting> {
-  if not @is_busy { return @sightings.keys() }
-  var files = Map<Text, FileId>(), merged = Set<Sighting>()
-  for sighting in @sightings {
-    file = match sighting.place {
-      :deleted_from(path) => files.get_or_insert(path, sighting.file)
-      else => sighting.file
+  identified = @sightings.keys().filter(sighting => sighting.file.inode != unknown_inode)
+  files = Map.of(identified, sighting => (sighting.place, sighting.file))
+  merged = @sightings.map(sighting => {
+    is_loose =
+      sighting.place is :deleted_from(_) and (@is_busy or sighting.file.inode == unknown_inode)
+    if is_loose and files.get(sighting.place) is some(file) {
+      Sighting { ..sighting, file }
+    } else {
+      sighting
     }
+  })
 
-    merged.add(Sighting { ..sighting, file })
-  }
-
-  merged.keys()
+  Set.of(merged).keys()
 }
 
 spec fn were_threads_checked(process: Pid) -> Bool {
@@ -263,6 +270,10 @@ fn Search.follow_link(edit self, thread: Pid, link: Link, has_lasted: Bool) {
   held = file_details.metadata(path, true) else return check_let_go(@folder, thread, link)
   if @folder.shares_device_with(folders.id_of(held)) { @name_link(thread, link, held, has_lasted) }
 
+  if link is :descriptor(number) and held.kind is :unknown {
+    @check_anonymous(thread, number, folders.id_of(held))
+  }
+
   @caught.add(link)
 }
 
@@ -350,6 +361,7 @@ fn is_writable(link: Path) -> Bool {
 // A file is mapped in several parts, and is a library if any of them is code.
 fn Search.check_memory(edit self, thread: Pid) {
   mappings = procfs.mappings_of(thread).filter(mapping => mapping.file.inode != 0)
+  @mapped_rings.extend(mappings.filter(mapping => mapping.is_ring).map(ring => ring.file.inode))
   is_in_container = has_own_root(thread)
   var failures = List<io.Error>()
   files = mappings.group_by(mapping => (mapping.file, mapping.path_given(@folder.path)))

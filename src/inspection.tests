@@ -184,7 +184,7 @@ test "a mapped file that may be ours, but whose path leads nowhere, is a failure
 test "shared memory or a sibling's deleted file doesn't count for having one of our inode numbers" {
   start(FakeProcess { pid: 10 })
   ours = identify("/shop/log") else panic("the shop has a log")
-  name = each("/memfd:pool (deleted)", "anon_inode:[io_uring]", "/shop-old/log (deleted)")
+  name = each("/memfd:pool (deleted)", "anon_inode:[perf_event]", "/shop-old/log (deleted)")
   io.save("/proc/10/maps", "0-1 rw-s 0 fff:ff {ours.inode} {name}\n")
   expect held_by(10).is_empty()
 }
@@ -195,4 +195,11 @@ test "a sleeping process is checked again just if it ran meanwhile" {
   woken = FakeProcess { pid: 10, switches, descriptors: [(3, "/shop/log")] }
   var timeline = Timeline { cues: [Cue { path: "/proc/10/fd", changes: [:becomes(woken)] }] }
   with Fs = edit timeline { expect held_by(10).size == switches }
+}
+
+test "a ring that's mapped, but has no descriptor, is a failure" {
+  start(FakeProcess { pid: 10 })
+  io.save("/proc/10/maps", "0-1 rw-s 0 00:13 8 anon_inode:[io_uring]\n")
+  inspection = inspect_shop(10)
+  expect inspection.failure?.reason == :other and inspection.sightings.is_empty()
 }

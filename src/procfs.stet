@@ -23,7 +23,13 @@ pub data Stat {
 pub fn Stat.is_zombie(self) -> Bool { @life is :ended and @thread_count <= 1 }
 
 // A line of a `maps` file. Memory that no file backs has inode 0.
-pub data Mapping { file: FileId, is_executable: Bool, path: Text }
+pub data Mapping { file: FileId, is_executable: Bool, path: Text, is_ring: Bool = false }
+
+// What `fdinfo` says of a descriptor beyond what it says of all. A locked ring says no more than an
+// empty epoll does.
+pub type Details = ring(files: List<Text>) | other | bare
+
+pub const ring_name = "anon_inode:[io_uring]"
 
 const exiting_flag = 0x4              // PF_EXITING
 const kernel_thread_flag = 0x20_0000  // PF_KTHREAD
@@ -81,6 +87,26 @@ pub fn threads_of(process: Pid) -> List<Pid> {
 }
 
 pub fn descriptors_of(thread: Pid) -> List<Int> { list_numbers("/proc/{thread}/fd") }
+
+// Fails if the descriptor no longer has this file.
+pub fn details_of(thread: Pid, descriptor: Int, file: FileId) -> Details {
+  path: Path = "/proc/{thread}/fdinfo/{descriptor}"
+  text = read_text(path)
+  if field_in(text, "ino")?.to_int() is some(inode) and inode != file.inode {
+    fail io.error(path, :changed)
+  }
+
+  parse_details(text) else fail io.error(path, :unsupported)
+}
+
+// Whether the kernel's name for a file is that of a pipe, a socket, shared memory or the like.
+pub fn is_pathless(name: Str) -> Bool {
+  if name.starts_with("/") {
+    return name.starts_with("/memfd:") and name.ends_with(" (deleted)")
+  }
+
+  name == "<none>" or name.starts_with("anon_inode:") or name.contains(":[")
+}
 
 pub fn process_of(thread: Pid) -> Pid {
   path: Path = "/proc/{thread}/status"
@@ -214,13 +240,34 @@ fn parse_mapping(line: Str) -> Mapping? {
     file: FileId { device: try parse_device(device), inode: Int.wrap(try inode.to_u64()) },
     is_executable: permissions.has('x'),
     path: if line.find('/') is some(start) { unescape(line[start..]) } else { "" },
+    is_ring: line.ends_with(ring_name) and not line.has('/'),
   }
 }
 
+// A ring's files are on lines such as "    0: /my\040shop/notes.md".
+fn parse_details(text: Str) -> Details? {
+  rest = text.cut_text("\nUserFiles:").1 else {
+    is_bare = text.lines().all(line => line.cut(':').0 is "pos" | "flags" | "mnt_id" | "ino")
+    return if is_bare { :bare } else { :other }
+  }
+
+  (table, some(after)) = rest.cut_text("\nUserBufs:") else return none
+  (count, lines) = table.cut('\n')
+  var files = List<Text>()
+  if lines is some(listed) {
+    for line in listed.split('\n') { files.push(unescape_word(try line.cut_text(": ").1)) }
+  }
+
+  // Older kernels list even an empty slot, unless the ring is locked. They don't mention NAPI.
+  is_locked = files.is_empty() and count.trim() != "0" and not after.contains("\nNAPI:")
+  if is_locked { :bare } else { :ring(files) }
+}
+
 // Reads a line such as "36 35 98:0 /shop /my\040mount rw - ext4 /dev/sda1 rw".
-fn parse_mount_point(line: Str) -> Text? {
-  point = try line.split(' ').get(4)
-  unescape(point).replace(`\040`, " ").replace(`\011`, "\t").replace(`\134`, `\`)
+fn parse_mount_point(line: Str) -> Text? { unescape_word(try line.split(' ').get(4)) }
+
+fn unescape_word(word: Str) -> Text {
+  unescape(word).replace(`\040`, " ").replace(`\011`, "\t").replace(`\134`, `\`)
 }
 
 // Packs MAJOR:MINOR as makedev(3) does, to match the device in a file's metadata.

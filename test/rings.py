@@ -56,7 +56,8 @@ class Rings(ShopTest):
         for extra in "", "file = open('shop/notes')":
             open("shop/notes", "w").close()
             pid = self.hold_ring(f"{extra}\nregister('shop/notes'); os.remove('shop/notes')")
-            self.check([pid], 1, ["Close ./notes (since deleted)"])
+            report = self.check([pid], 1, ["Close ./notes"])
+            self.assertEqual(report.count("it has ./notes open (since deleted)"), 1)
 
     def test_ring_without_files_beside_other_descriptors(self):
         others = "import select; poll = select.epoll(); os.eventfd(0); libc.inotify_init()"
@@ -79,6 +80,17 @@ def probe():
         libc.syscall(427, ring, 8, ctypes.create_string_buffer(16 + 8 * 64), 64)
 threading.Thread(target=probe).start()""")
         self.assertLessEqual({self.survey([pid]).returncode for _ in range(40)}, {1, 3})
+
+    def test_ring_whose_descriptor_keeps_moving(self):
+        pid = self.hold_ring("""
+register('shop/notes')
+def hop(number):
+    while True:
+        moved = os.dup(number)
+        os.close(number)
+        number = moved
+threading.Thread(target=hop, args=[ring]).start()""")
+        self.assertLessEqual({self.survey([pid]).returncode for _ in range(100)}, {1, 3})
 
 
 unittest.main()
