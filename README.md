@@ -80,7 +80,10 @@ one by a deleted name, if that was in the folder or the file still has a name th
 - With PIDs and no `--tree`, their children aren't checked. A given PID that doesn't exist keeps the
   folder from being called free, since it may be a typing mistake.
 - A process whose parent has ended is no longer a descendant, so `--tree` misses a daemon or a job
-  whose shell has gone. `who-holds FOLDER` finds it, if it's yours.
+  whose shell has gone. `who-holds FOLDER` finds it, if it's yours. `--tree` can also miss a holder
+  that keeps starting a child and ending, even if the given process adopts each child.
+- The folder is usually called free during a batch of short jobs that run from it, since each ends
+  before it's checked.
 - Where the system hides processes from you, as when /proc is mounted with `hidepid`, those that are
   visible still get their steps, but the report says what it couldn't see and the folder isn't free.
   Run it as root, or give PIDs without `--tree`.
@@ -91,8 +94,10 @@ one by a deleted name, if that was in the folder or the file still has a name th
 - Processes outside a container's PID namespace can't be seen from inside it, and aren't mentioned.
 - If /proc is mounted with `subset=pid`, a child can be missed if its parent ends just as PIDs wrap
   around.
-- It doesn't see listening sockets, file watches, descriptors in transit on a socket, or a document
-  that an editor has read and closed.
+- It doesn't see listening sockets, file watches, descriptors in transit on a socket, a process
+  that's only waiting to open a named pipe, or a document that an editor has read and closed.
+- Two holds get "Close" though only quitting will do: a library that has only data, and output that
+  a shell has moved from descriptor 1 or 2 while it runs a redirected command or function.
 - If there's no telling whether a name outside is a separate hard link, the hold counts. That
   happens if its path can't be checked from here, as in a container or a folder that you may not
   search, if it's being renamed, or if the file is itself a mount point.
@@ -102,7 +107,8 @@ one by a deleted name, if that was in the folder or the file still has a name th
 - A deleted file is known only by its path, which `readlink` is run to find. So it counts if it was
   in an earlier folder of the same path, as after `rm -rf shop; git clone`. It doesn't if its holder
   knew it only by a path outside, as through a bind mount. It can be missed if a folder above the
-  given one is renamed and back during the run.
+  given one is renamed and back during the run. A file that's held by a hard link outside is missed
+  once both names are deleted.
 - On Btrfs and overlayfs, a file that's only mapped through a deleted hard link outside is missed.
 - A script is known only by that path. So it may be missed after a rename, a deletion or a change of
   working folder, if the process rewrites its arguments, or if it's in a container and the path goes
@@ -122,10 +128,13 @@ one by a deleted name, if that was in the folder or the file still has a name th
   followed, the process counts as not inspected.
 - Every thread's descriptors are checked, so the time grows with threads times descriptors. It's
   some 6 s for 200 by 1,000. A busy process takes 1 to 2 s more for each 1,000 descriptors.
+- Each deleted file that's held on the folder's file system takes a run of `readlink`. So it can take
+  four minutes for 200 workers that share 1,000 temporary files, or for 200 threads if the process
+  keeps replacing such files.
 
 ## What's proved
 The proofs are mostly about what's done with a hold once it's found. **It isn't proved that every
-hold is found, so "free" isn't proved to be true.** REVIEWS.md has cases in which it's wrong.
+hold is found, so "free" isn't proved to be true.** The limits above give cases in which it's wrong.
 
 **The checklist**
 - It covers every hold that was found, and each step releases a hold that no other step does. It
@@ -176,7 +185,8 @@ hold is found, so "free" isn't proved to be true.** REVIEWS.md has cases in whic
 **Finding holds**
 - Unless a failure is reported, each thread that /proc listed was checked, or was no longer running.
   Checking a thread follows its executable, its folders and each descriptor that was listed.
-- A script is only looked for if the executable is one of those interpreters. Reading its name,
+- Noticing that a process is busy, checking it again and everything about rings are only tested.
+- A script is only looked for if the executable is taken for an interpreter. Telling one by its name,
   choosing the argument and following its path are only tested.
 - A held file that was seen in the folder counts under any name, except one that's taken for a
   separate hard link outside. Any other file only counts if its path goes through the folder, which
