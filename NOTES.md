@@ -2,9 +2,9 @@
 
 ## Open questions
 - **Should a file count as a script if an option has already named the program?** In
-  `python3 -mviewer shop/notes.md`, with no space after `-m`, the first argument without a `-` is the
-  document. The rule for scripts says "Quit", though rule 14 is against it. For now the simple rule
-  is followed, since an exception would take a list of each interpreter's options.
+  `python3 -mviewer shop/notes.md`, with no space after `-m`, the first argument without a `-` is
+  the document. The rule for scripts says "Quit", though rule 14 is against it. For now the simple
+  rule is followed, since an exception would take a list of each interpreter's options.
 
 ## Rules that must always hold
 1. Every hold that's found is released by a step of my checklist.
@@ -28,7 +28,8 @@
 12. The verdict and the exit code are the same with and without `--each`.
 13. Being busy doesn't turn a process that holds the folder throughout into "free", nor one that
     never holds it into "in use", within the limit that README.md gives.
-14. I'm never told to quit a viewer or an editor just because its command line names one of my files.
+14. I'm never told to quit a viewer or an editor just because its command line names one of my
+    files.
 
 ## Other rules
 - With PIDs and no `--tree`, only those are checked, and `--except` has no effect. Ancestors are

@@ -42,9 +42,9 @@ That prints something like:
 | An open file, even through io_uring, or a file mapped as data | Close that file, with a step for each of its names that's held |
 | Its executable, its script, a library, its root folder or its redirected output | Quit, in place of any other step |
 
-A process is running a script if its executable's name, less any version at its end, is python, node,
-perl, ruby, php, sh, bash, dash or zsh, and its first argument that doesn't begin with `-` is the
-path of a regular file in the folder. A relative path starts at its present working folder.
+A process is running a script if its executable's name, less any version at its end, is python,
+node, perl, ruby, php, sh, bash, dash or zsh, and its first argument that doesn't begin with `-` is
+the path of a regular file in the folder. A relative path starts at its present working folder.
 
 When five or more of an application's Close steps are for files directly in the same folder, that
 folder is crowded, and one step takes their place:
@@ -110,10 +110,11 @@ one by a deleted name, if that was in the folder or the file still has a name th
   given one is renamed and back during the run. A file that's held by a hard link outside is missed
   once both names are deleted.
 - On Btrfs and overlayfs, a file that's only mapped through a deleted hard link outside is missed.
-- A script is known only by that path. So it may be missed after a rename, a deletion or a change of
-  working folder, if the process rewrites its arguments, or if it's in a container and the path goes
-  through an absolute symbolic link. No option is understood: `python3 -W ignore shop/serve.py` is
-  missed, and in `perl -neprint shop/log` the log is taken for a script.
+- A script is known only by the path in its interpreter's arguments. So it may be missed after a
+  rename, a deletion or a change of working folder, if the process rewrites its arguments, or if
+  it's in a container and the path goes through an absolute symbolic link. No option is understood:
+  `python3 -W ignore shop/serve.py` is missed, and in `python3 -mviewer shop/notes.md` the document
+  is taken for a script.
 - A file that's registered with an io_uring is known only by the path that the ring lists. The
   process counts as not inspected if its files can't be told: if the ring is too busy to list them,
   is mapped but has no descriptor, or lists a name that isn't a whole path, as older kernels do, or
@@ -122,15 +123,15 @@ one by a deleted name, if that was in the folder or the file still has a name th
   is a file that's only held by a request in progress.
 - A busy process can move a hold while it's being looked at, as a shell does around each redirected
   command, and Linux gives no snapshot. So it's checked 32 more times, and a hold is only missed if
-  it dodges every check. For one that moves between two places, as a shell's does, that's far less
-  than one run in a million. One that never stops moving among many descriptors that are all open
-  can be missed, above all if its file is deleted. If descriptors keep closing before they can be
-  followed, the process counts as not inspected.
+  it dodges every check. A shell's dodges about half of them, so by chance it should be missed in
+  less than one run in a million. A hold that never stops moving among many descriptors that are all
+  open can be missed, and usually is if its file is deleted. If descriptors keep closing before they
+  can be followed, the process counts as not inspected.
 - Every thread's descriptors are checked, so the time grows with threads times descriptors. It's
   some 6 s for 200 by 1,000. A busy process takes 1 to 2 s more for each 1,000 descriptors.
-- Each deleted file that's held on the folder's file system takes a run of `readlink`. So it can take
-  four minutes for 200 workers that share 1,000 temporary files, or for 200 threads if the process
-  keeps replacing such files.
+- Each deleted file that's held on the folder's file system takes a run of `readlink`. So it can
+  take four minutes for 200 workers that share 1,000 temporary files, or for 200 threads if the
+  process keeps replacing such files.
 
 ## What's proved
 The proofs are mostly about what's done with a hold once it's found. **It isn't proved that every
@@ -186,8 +187,8 @@ hold is found, so "free" isn't proved to be true.** The limits above give cases 
 - Unless a failure is reported, each thread that /proc listed was checked, or was no longer running.
   Checking a thread follows its executable, its folders and each descriptor that was listed.
 - Noticing that a process is busy, checking it again and everything about rings are only tested.
-- A script is only looked for if the executable is taken for an interpreter. Telling one by its name,
-  choosing the argument and following its path are only tested.
+- A script is only looked for if the executable is taken for an interpreter. Telling one by its
+  name, choosing the argument and following its path are only tested.
 - A held file that was seen in the folder counts under any name, except one that's taken for a
   separate hard link outside. Any other file only counts if its path goes through the folder, which
   a path in `shop-old` never does for `shop`.
