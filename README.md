@@ -105,10 +105,10 @@ one by a deleted name, if that was in the folder or the file still has a name th
   folder. The application may know the file by another. If you've closed everything under a crowded
   folder and it's still in use, `--each` shows each name that's known.
 - A deleted file is known only by its path, which `readlink` is run to find. So it counts if it was
-  in an earlier folder of the same path, as after `rm -rf shop; git clone`. It doesn't if its holder
-  knew it only by a path outside, as through a bind mount. It can be missed if a folder above the
-  given one is renamed and back during the run. A file that's held by a hard link outside is missed
-  once both names are deleted.
+  in an earlier folder of the same path, as after `rm -rf shop; git clone`, and so does that folder.
+  It doesn't if its holder knew it only by a path outside, as through a bind mount. It can be missed
+  if a folder above the given one is renamed and back during the run. A file that's held by a hard
+  link outside is missed once both names are deleted.
 - On Btrfs and overlayfs, a file that's only mapped through a deleted hard link outside is missed.
 - A script is known only by the path in its interpreter's arguments. So it may be missed after a
   rename, a deletion or a change of working folder, if the process rewrites its arguments, or if
