@@ -2,12 +2,11 @@
 """Runs the built program many times on real processes that never pause."""
 import collections
 import os
-import shutil
 import subprocess
 import time
 import unittest
 
-from harness import ShopTest
+from harness import TREE, ShopTest
 
 RUNS = int(os.environ.get("RUNS", 40))  # slow/busy.sh asks for more.
 WRITER = 'while read l; do echo "$l" >> out.txt; done < big.txt > {log}'
@@ -50,17 +49,13 @@ while True:
         self.assertEqual(codes[1], 0)
         self.assertGreaterEqual(codes[0], runs * 0.95)
 
-    def copy_by_links(self):
-        shutil.rmtree("shop-old")
-        subprocess.run(["cp", "-al", "shop", "shop-old"], check=True)
-
 
 class Holders(BusyTest):
     """A shell moves a descriptor to another number while one command's is redirected."""
 
     def test_scripts_output(self):
         pid = self.start_loop("bash", WRITER.format(log="shop/app.log"), "big.txt")
-        for flags in [], ["--tree"]:
+        for flags in [], TREE:
             self.check_held(pid, "Quit", "sends its output to ./app.log", flags=flags)
 
     def test_scripts_input_under_bash(self):
@@ -78,8 +73,8 @@ def hop(number):
         moved = os.dup(number)
         os.close(number)
         number = moved
-threading.Thread(target=hop, args=[os.open('shop/notes', os.O_RDONLY)]).start()
-os.remove('shop/notes')""")
+threading.Thread(target=hop, args=[os.open('shop/notes.md', os.O_RDONLY)]).start()
+os.remove('shop/notes.md')""")
         self.assertLessEqual(set(self.exit_codes(pid, RUNS)), {1, 3})
 
 
@@ -87,7 +82,7 @@ class Bystanders(BusyTest):
     def test_siblings_reader_with_temporary_files(self):
         self.copy_by_links()
         pid = self.churn("""
-    with open('shop-old/notes') as file: text = file.read()
+    with open('shop-old/notes.md') as file: text = file.read()
     with tempfile.TemporaryFile('w', dir='.') as scratch: scratch.write(text)""")
         self.check_free(pid, runs=RUNS * 5 // 2)
 

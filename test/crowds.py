@@ -5,9 +5,8 @@ import signal
 import unittest
 from pathlib import Path
 
-from harness import EACH, ShopTest
+from harness import EACH, TREE, ShopTest
 
-TREE = ["--tree"]
 LAST_RESORT = "If an application has no way to leave or to close a file, quit it instead."
 
 
@@ -41,8 +40,6 @@ UNDER_DATA = under("./data/", has_open(data("abc")), 2)
 class Crowds(ShopTest):
     def setUp(self):
         super().setUp()
-        self.shop = os.path.realpath("shop")
-        os.rename("shop/notes", "shop/notes.md")
         self.create("app.log", "data-old/a", *data("abcde"))
 
     def create(self, *paths):

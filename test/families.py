@@ -7,9 +7,8 @@ import subprocess
 import unittest
 from pathlib import Path
 
-from harness import PROGRAM, ShopTest
+from harness import PROGRAM, TREE, ShopTest
 
-TREE = ["--tree"]
 FORK = "if os.fork() == 0: sys.stdin.read(); os._exit(0)\n"
 
 
@@ -18,11 +17,6 @@ def headings(report):
 
 
 class FamilyTest(ShopTest):
-    def setUp(self):
-        super().setUp()
-        os.rename("shop/notes", "shop/notes.md")
-        self.shop = os.path.realpath("shop")
-
     def free_of(self, processes):
         return f"{self.shop} is free of the {processes}.\n"
 

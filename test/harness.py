@@ -1,6 +1,7 @@
 """Starts real processes that hold things, and runs the built program on just those."""
 import ctypes
 import os
+import shutil
 import signal
 import subprocess
 import sys
@@ -10,6 +11,7 @@ from pathlib import Path
 
 PROGRAM = os.path.abspath(os.environ["PROGRAM"])
 EACH = ["--each"]
+TREE = ["--tree"]
 PR_CAPBSET_DROP = 24
 
 # A holder calls ready() once it holds its files, and ends when its input closes.
@@ -31,8 +33,20 @@ def drop_capabilities():
         libc.prctl(PR_CAPBSET_DROP, capability, 0, 0, 0)
 
 
+def lines_after(prefix, report):
+    return [line.removeprefix(prefix) for line in report.splitlines() if line.startswith(prefix)]
+
+
+def steps_in(report):
+    return lines_after("  [ ] ", report)
+
+
+def reasons_in(report):
+    return lines_after("      - ", report)
+
+
 class ShopTest(unittest.TestCase):
-    """Runs each test beside the folders shop and shop-old."""
+    """Runs each test beside the folders shop and shop-old, which each have src and notes.md."""
 
     def setUp(self):
         top = tempfile.TemporaryDirectory(dir=os.getcwd())
@@ -41,7 +55,13 @@ class ShopTest(unittest.TestCase):
         os.chdir(top.name)
         for folder in "shop", "shop-old":
             Path(folder, "src").mkdir(parents=True)
-            Path(folder, "notes").write_text("notes\n")
+            Path(folder, "notes.md").write_text("notes\n")
+        self.shop = os.path.realpath("shop")
+
+    def copy_by_links(self):
+        """Replaces shop-old with a copy of shop whose files are hard links."""
+        shutil.rmtree("shop-old")
+        subprocess.run(["cp", "-al", "shop", "shop-old"], check=True)
 
     def spawn(self, *command, **options):
         process = subprocess.Popen(
@@ -66,8 +86,7 @@ class ShopTest(unittest.TestCase):
     def check(self, pids, exit_code, steps, folder="shop", **options):
         """Expects exactly these steps, and returns the report."""
         result = self.survey(pids, folder, **options)
-        lines = result.stdout.splitlines()
-        found = [line.removeprefix("  [ ] ") for line in lines if line.startswith("  [ ] ")]
+        found = steps_in(result.stdout)
         self.assertEqual(
             (result.returncode, sorted(found), result.stderr), (exit_code, sorted(steps), ""),
             result.stdout)

@@ -5,7 +5,7 @@ import shutil
 import unittest
 from pathlib import Path
 
-from harness import EACH, ShopTest
+from harness import EACH, TREE, ShopTest
 
 
 class Large(ShopTest):
@@ -26,14 +26,14 @@ for _ in range(100): threading.Thread(target=threading.Event().wait).start()""")
         pid = self.hold("""
 import subprocess
 jobs = [subprocess.Popen(['cat'], cwd='shop' if n % 2 else '/') for n in range(500)]""")
-        self.check([pid], 1, ["Leave the folder"], flags=["--tree"])
-        report = self.check([pid], 0, [], folder="shop-old", flags=["--tree"])
+        self.check([pid], 1, ["Leave the folder"], flags=TREE)
+        report = self.check([pid], 0, [], folder="shop-old", flags=TREE)
         self.assertIn("is free of the 501 processes checked.", report)
 
     def test_many_hard_links(self):
         for n in range(400):
             for folder in "shop", "shop-old":
-                os.link("shop/notes", f"{folder}/{n}")
+                os.link("shop/notes.md", f"{folder}/{n}")
         theirs = "kept = [open(f'shop-old/{n}') for n in range(400)]"
         ours = "also = [open(f'shop/{n}') for n in range(0, 400, 2)]"
         self.check([self.hold(theirs)], 0, [])

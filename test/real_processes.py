@@ -7,7 +7,7 @@ import subprocess
 import unittest
 from pathlib import Path
 
-from harness import PROGRAM, ShopTest
+from harness import PROGRAM, ShopTest, reasons_in
 
 
 def mapping(path, protection):
@@ -23,14 +23,15 @@ CODE = "mmap.PROT_READ | mmap.PROT_EXEC"
 
 class Holds(ShopTest):
     def test_gentle_steps(self):
-        pid = self.hold("a = open('shop/notes'); b = open('shop/notes'); os.chdir('shop/src')")
-        self.check([pid], 1, ["Leave the folder", "Close ./notes"])
+        pid = self.hold(
+            "a = open('shop/notes.md'); b = open('shop/notes.md'); os.chdir('shop/src')")
+        self.check([pid], 1, ["Leave the folder", "Close ./notes.md"])
 
     def test_taking_the_steps_frees_the_folder(self):
-        script = "exec 3<notes; echo; read _; cd ..; exec 3<&-; echo; read _"
+        script = "exec 3<notes.md; echo; read _; cd ..; exec 3<&-; echo; read _"
         shell = self.spawn("sh", "-c", script, cwd="shop", bufsize=0)
         shell.stdout.readline()
-        self.check([shell.pid], 1, ["Leave the folder", "Close ./notes"])
+        self.check([shell.pid], 1, ["Leave the folder", "Close ./notes.md"])
         shell.stdin.write(b"\n")
         shell.stdout.readline()
         self.check([shell.pid], 0, [])
@@ -41,8 +42,8 @@ class Holds(ShopTest):
         self.assertIn("it is running ./cat\n", self.check([pid], 1, ["Quit"]))
 
     def test_mappings(self):
-        self.check([self.hold(mapping("shop/notes", DATA))], 1, ["Close ./notes"])
-        self.check([self.hold(mapping("shop/notes", CODE))], 1, ["Quit"])
+        self.check([self.hold(mapping("shop/notes.md", DATA))], 1, ["Close ./notes.md"])
+        self.check([self.hold(mapping("shop/notes.md", CODE))], 1, ["Quit"])
 
     def test_descriptors_that_are_not_documents(self):
         os.mkfifo("shop/queue")
@@ -60,18 +61,19 @@ os.chdir('/proc/self/fdinfo')""")
         self.assertIn("it sends its output to ./log\n", self.check([pid], 1, ["Quit"]))
 
     def test_document_that_got_the_number_of_closed_output(self):
-        self.check([self.hold("os.close(2); file = open('shop/notes')")], 1, ["Close ./notes"])
+        pid = self.hold("os.close(2); file = open('shop/notes.md')")
+        self.check([pid], 1, ["Close ./notes.md"])
 
     def test_only_a_standard_stream_that_can_be_written_needs_quitting(self):
         for number, mode in itertools.product((0, 1, 2, 9), ("RDONLY", "PATH", "WRONLY", "RDWR")):
             with self.subTest(number=number, mode=mode):
                 pid = self.hold(f"""
 sys.stdin, sys.stdout = open(os.dup(0)), open(os.dup(1), 'w')
-file = os.open('shop/notes', os.O_{mode})
+file = os.open('shop/notes.md', os.O_{mode})
 os.dup2(file, {number})
 os.close(file)""")
                 is_output = number in (1, 2) and mode in ("WRONLY", "RDWR")
-                self.check([pid], 1, ["Quit" if is_output else "Close ./notes"])
+                self.check([pid], 1, ["Quit" if is_output else "Close ./notes.md"])
 
     def test_script_is_not_quit_after_its_shell_is_upgraded(self):
         shutil.copy(shutil.which("sh"), "sh")
@@ -82,33 +84,33 @@ os.close(file)""")
         self.assertNotIn("run.sh", self.check([job], 1, ["Quit"]))
 
     def test_helper_shares_its_applications_step(self):
-        helper = self.hold("file = open('shop/notes')\nif os.fork(): os.wait(); os._exit(0)")
+        helper = self.hold("file = open('shop/notes.md')\nif os.fork(): os.wait(); os._exit(0)")
         owner = os.getpgid(helper)
-        report = self.check([helper, owner], 1, ["Close ./notes"])
+        report = self.check([helper, owner], 1, ["Close ./notes.md"])
         self.assertIn(f"\neditor (pid {owner})\n", report)
-        self.assertIn(f"- editor (pid {helper}) has ./notes open\n", report)
+        self.assertIn(f"- editor (pid {helper}) has ./notes.md open\n", report)
 
     def test_thread_with_its_own_folder_and_descriptors(self):
         pid = self.hold("""
 def work():
     assert libc.unshare(0x600) == 0  # CLONE_FS | CLONE_FILES
     os.chdir('shop')
-    file = open('notes')
+    file = open('notes.md')
     ready()
 thread = threading.Thread(target=work)
 thread.start()
 thread.join()""")
-        self.check([pid], 1, ["Leave the folder", "Close ./notes"])
+        self.check([pid], 1, ["Leave the folder", "Close ./notes.md"])
 
     def test_main_thread_has_ended(self):
-        pid = self.hold(mapping("shop/notes", DATA) + """
+        pid = self.hold(mapping("shop/notes.md", DATA) + """
 os.chdir('shop')
 def work():
     while ') Z ' not in open('/proc/self/stat').read(): pass
     ready()
 threading.Thread(target=work).start()
 libc.pthread_exit(None)""")
-        self.check([pid], 1, ["Leave the folder", "Close ./notes"])
+        self.check([pid], 1, ["Leave the folder", "Close ./notes.md"])
         self.check([pid], 0, [], folder="shop-old")
 
 
@@ -116,25 +118,26 @@ class Names(ShopTest):
     def test_sibling(self):
         for sibling in "shop-old", "shop2", "shop (deleted)":
             os.rename("shop-old", sibling)
-            code = f"os.chdir({sibling!r}); kept = open('notes')" + mapping("notes", CODE)
+            code = f"os.chdir({sibling!r}); kept = open('notes.md')" + mapping("notes.md", CODE)
             self.check([self.hold(code)], 0, [])
             os.rename(sibling, "shop-old")
 
     def test_renamed_file_and_folder(self):
-        pids = [self.hold("file = open('shop/notes')"), self.hold(mapping("shop/notes", CODE))]
-        os.rename("shop/notes", "shop/src/plan")
+        pids = [self.hold("file = open('shop/notes.md')"),
+                self.hold(mapping("shop/notes.md", CODE))]
+        os.rename("shop/notes.md", "shop/src/plan")
         os.rename("shop", "store")
         os.rename("shop-old", "shop")
         self.check(pids, 1, ["Close ./src/plan", "Quit"], folder="store")
         self.check(pids, 0, [])
 
     def test_renamed_during_the_run(self):
-        pids = [self.hold("os.chdir('shop/src')"), self.hold("file = open('shop/notes')"),
-                self.hold(mapping("shop/notes", DATA))]
+        pids = [self.hold("os.chdir('shop/src')"), self.hold("file = open('shop/notes.md')"),
+                self.hold(mapping("shop/notes.md", DATA))]
         self.hold("""
 def shuffle():
     while True:
-        for old, new in ('src', 'lib'), ('notes', 'plan'), ('lib', 'src'), ('plan', 'notes'):
+        for old, new in ('src', 'lib'), ('notes.md', 'plan'), ('lib', 'src'), ('plan', 'notes.md'):
             os.rename(f'shop/{old}', f'shop/{new}')
 threading.Thread(target=shuffle).start()""")
         for pid in pids * 100:
@@ -142,18 +145,18 @@ threading.Thread(target=shuffle).start()""")
             self.assertIn(result.returncode, (1, 3), result.stdout)
 
     def test_file_moved_out_and_replaced(self):
-        pid = self.hold("file = open('shop/notes')")
-        os.rename("shop/notes", "notes")
-        Path("shop/notes").touch()
+        pid = self.hold("file = open('shop/notes.md')")
+        os.rename("shop/notes.md", "notes.md")
+        Path("shop/notes.md").touch()
         self.check([pid], 0, [])
 
     def test_hard_link(self):
-        os.link("shop/notes", "alias")
+        os.link("shop/notes.md", "alias")
         self.check([self.hold("file = open('alias')")], 0, [])
 
     def test_odd_bytes(self):
         path = b"shop/a\n\xff (deleted)"
-        os.rename(b"shop/notes", path)
+        os.rename(b"shop/notes.md", path)
         for code in f"file = open({path!r})", mapping(path, DATA):
             self.check([self.hold(code)], 1, [r"Close ./a\n\xff (deleted)"])
 
@@ -167,16 +170,10 @@ class HardLinks(ShopTest):
             os.mkdir(folder)
         shutil.copy(shutil.which("cat"), "shop/bin/server")
         Path("shop/lib/libz.so").write_text("code\n")
-        os.rename("shop/notes", "shop/notes.md")
-        shutil.rmtree("shop-old")
-        subprocess.run(["cp", "-al", "shop", "shop-old"], check=True)
+        self.copy_by_links()
 
     def hold_open(self, *paths):
         return self.hold(f"kept = [open(path) for path in {paths!r}]")
-
-    def reasons(self, report):
-        lines = report.splitlines()
-        return [line.removeprefix("      - ") for line in lines if line.startswith("      - ")]
 
     def test_siblings_program_library_and_document(self):
         code = "file = open('shop-old/notes.md')" + mapping("shop-old/lib/libz.so", CODE)
@@ -188,7 +185,7 @@ class HardLinks(ShopTest):
         with open("shop/bin/server") as ours:
             pid = self.spawn("shop-old/bin/server", pass_fds=[ours.fileno()]).pid
         report = self.check([pid], 1, ["Close ./bin/server"])
-        self.assertEqual(self.reasons(report), ["it has ./bin/server open"])
+        self.assertEqual(reasons_in(report), ["it has ./bin/server open"])
 
     def test_open_by_both_names(self):
         for paths in itertools.permutations(["shop-old/notes.md", "shop/notes.md"]):
@@ -231,7 +228,7 @@ notes.close()""")
             os.link("shop/bin/server", name)
         pid = self.hold(mapping("shop/data", DATA) + mapping("shop/plugin", CODE))
         self.assertCountEqual(
-            self.reasons(self.check([pid], 1, ["Quit"])),
+            reasons_in(self.check([pid], 1, ["Quit"])),
             ["it has ./data mapped into memory", "it has loaded the library ./plugin"])
 
     def test_deleted_name_inside_beside_one_that_is_held(self):
@@ -250,7 +247,7 @@ if os.fork(): os.wait(); os._exit(0)
 file = open('shop-old/notes.md')""")
         os.remove("shop-old/notes.md")
         report = self.check([alone], 1, ["Close ./notes.md"])
-        self.assertEqual(self.reasons(report), ["it has ./notes.md open"])
+        self.assertEqual(reasons_in(report), ["it has ./notes.md open"])
         self.check([helper, os.getpgid(helper)], 1, ["Close ./notes.md"])
 
     def test_mapped_name_that_looks_escaped(self):
@@ -295,7 +292,7 @@ file = open('shop-old/notes.md')""")
         pid = self.hold_open("shop/notes.md")
         os.remove("shop/notes.md")
         report = self.check([pid], 1, ["Close ./notes.md"])
-        self.assertEqual(self.reasons(report), ["it has ./notes.md open (since deleted)"])
+        self.assertEqual(reasons_in(report), ["it has ./notes.md open (since deleted)"])
 
     def test_symbolic_link_to_a_folder_that_is_then_renamed(self):
         os.symlink("shop", "current")
@@ -309,18 +306,19 @@ class Deleted(ShopTest):
     def test_mapped_from_a_folder_whose_name_looks_escaped(self):
         folder = r"shop\012"
         os.rename("shop", folder)
-        pid = self.hold(mapping(f"{folder}/notes", DATA))
-        os.remove(f"{folder}/notes")
-        self.check([pid], 1, ["Close ./notes"], folder=folder)
+        pid = self.hold(mapping(f"{folder}/notes.md", DATA))
+        os.remove(f"{folder}/notes.md")
+        self.check([pid], 1, ["Close ./notes.md"], folder=folder)
 
     def test_any_spelling_of_the_folder(self):
         pieces = b"\n", rb"\012", b"\\", b" ", b"\xff", b" (deleted)"
-        pids = [self.hold("file = open('shop/notes')"), self.hold(mapping("shop/notes", DATA))]
-        os.remove("shop/notes")
+        pids = [self.hold("file = open('shop/notes.md')"),
+                self.hold(mapping("shop/notes.md", DATA))]
+        os.remove("shop/notes.md")
         for folder in map(b"".join, itertools.product(pieces, repeat=3)):
             os.rename("shop", folder)
             with self.subTest(folder=folder):
-                self.check(pids, 1, ["Close ./notes"] * 2, folder=folder)
+                self.check(pids, 1, ["Close ./notes.md"] * 2, folder=folder)
                 self.check(pids, 0, [], folder="shop-old")
             os.rename(folder, "shop")
 
@@ -332,58 +330,58 @@ class Deleted(ShopTest):
 
     def test_rebuilt_executable_and_library(self):
         shutil.copy(shutil.which("cat"), "shop/cat")
-        pids = [self.spawn("shop/cat").pid, self.hold(mapping("shop/notes", CODE))]
-        for path in Path("shop/cat"), Path("shop/notes"):
+        pids = [self.spawn("shop/cat").pid, self.hold(mapping("shop/notes.md", CODE))]
+        for path in Path("shop/cat"), Path("shop/notes.md"):
             path.unlink()
             path.touch()
         self.assertEqual(self.check(pids, 1, ["Quit", "Quit"]).count("(since deleted)"), 2)
 
     def test_sibling(self):
-        pid = self.hold("os.chdir('shop-old'); kept = open('notes')" + mapping("notes", CODE))
+        pid = self.hold("os.chdir('shop-old'); kept = open('notes.md')" + mapping("notes.md", CODE))
         shutil.rmtree("shop-old")
         self.check([pid], 0, [])
 
     def test_also_open_under_a_name_outside(self):
-        os.link("shop/notes", "alias")
-        pids = [self.hold("kept = open('alias'), open('shop/notes')"),
-                self.hold("kept = open('shop/notes'), open('alias')")]
-        for name in "shop/notes", "alias":
+        os.link("shop/notes.md", "alias")
+        pids = [self.hold("kept = open('alias'), open('shop/notes.md')"),
+                self.hold("kept = open('shop/notes.md'), open('alias')")]
+        for name in "shop/notes.md", "alias":
             os.remove(name)
             for pid in pids:
-                self.check([pid], 1, ["Close ./notes"])
+                self.check([pid], 1, ["Close ./notes.md"])
 
     def test_held_by_a_second_thread_and_then_renamed(self):
         pid = self.hold("""
 def work():
     assert libc.unshare(0x400) == 0  # CLONE_FILES
-    file = open('shop/notes')
+    file = open('shop/notes.md')
     ready()
 thread = threading.Thread(target=work)
 thread.start()
 thread.join()""")
-        os.remove("shop/notes")
+        os.remove("shop/notes.md")
         os.rename("shop", "store")
-        self.check([pid], 1, ["Close ./notes"], folder="store")
+        self.check([pid], 1, ["Close ./notes.md"], folder="store")
 
     def test_threads_with_their_own_names_under_one_number(self):
-        os.link("shop/notes", "alias")
+        os.link("shop/notes.md", "alias")
         pid = self.hold("""
 number = os.open('alias', os.O_RDONLY)
 def work():
     assert libc.unshare(0x400) == 0  # CLONE_FILES
     os.close(number)
-    assert os.open('shop/notes', os.O_RDONLY) == number
+    assert os.open('shop/notes.md', os.O_RDONLY) == number
     ready()
 thread = threading.Thread(target=work)
 thread.start()
 thread.join()""")
-        for name in "shop/notes", "alias":
+        for name in "shop/notes.md", "alias":
             os.remove(name)
-            self.check([pid], 1, ["Close ./notes"])
+            self.check([pid], 1, ["Close ./notes.md"])
 
     def test_without_readlink(self):
-        pid = self.hold("file = open('shop/notes')")
-        os.remove("shop/notes")
+        pid = self.hold("file = open('shop/notes.md')")
+        os.remove("shop/notes.md")
         self.assertIn("readlink", self.check([pid], 3, [], env={"PATH": os.getcwd()}))
 
 
@@ -426,7 +424,7 @@ os.wait()""")
         pid = self.hold("""
 def churn():
     while True:
-        thread = threading.Thread(target=lambda: open('shop-old/notes').close())
+        thread = threading.Thread(target=lambda: open('shop-old/notes.md').close())
         thread.start()
         thread.join()
 for _ in range(4): threading.Thread(target=churn).start()""")

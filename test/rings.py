@@ -2,11 +2,9 @@
 """Runs the built program on real processes that register files with io_uring."""
 import ctypes
 import os
-import shutil
-import subprocess
 import unittest
 
-from harness import ShopTest
+from harness import TREE, ShopTest
 
 IO_URING_SETUP = 425
 RING = f"""
@@ -30,22 +28,22 @@ class Rings(ShopTest):
         return self.hold(RING + code)
 
     def test_registered_file(self):
-        pid = self.hold_ring("register('shop/notes')")
-        for flags in [], ["--tree"]:
-            self.assertIn("it has ./notes open", self.check([pid], 1, ["Close ./notes"], flags=flags))
+        pid = self.hold_ring("register('shop/notes.md')")
+        for flags in [], TREE:
+            report = self.check([pid], 1, ["Close ./notes.md"], flags=flags)
+            self.assertIn("it has ./notes.md open", report)
         os.rename("shop", "store")
-        self.check([pid], 1, ["Close ./notes"], folder="store")
+        self.check([pid], 1, ["Close ./notes.md"], folder="store")
 
     def test_siblings_hard_link(self):
-        shutil.rmtree("shop-old")
-        subprocess.run(["cp", "-al", "shop", "shop-old"], check=True)
-        pid = self.hold_ring("register('shop-old/notes')")
+        self.copy_by_links()
+        pid = self.hold_ring("register('shop-old/notes.md')")
         self.check([pid], 0, [])
-        os.remove("shop-old/notes")  # Now nothing says which file it was.
+        os.remove("shop-old/notes.md")  # Now nothing says which file it was.
         self.check([pid], 3, [])
 
     def test_odd_name_among_things_that_are_no_files(self):
-        os.rename("shop/notes", "shop/a b\t\n\\040")
+        os.rename("shop/notes.md", "shop/a b\t\n\\040")
         pid = self.hold_ring(
             r"register(-1, os.pipe()[0], os.memfd_create('m'), os.eventfd(0), 'shop/a b\t\n\\040')")
         report = self.survey([pid]).stdout
@@ -53,11 +51,11 @@ class Rings(ShopTest):
         self.assertNotIn("inspected", report)
 
     def test_deleted_file_has_one_step(self):
-        for extra in "", "file = open('shop/notes')":
-            open("shop/notes", "w").close()
-            pid = self.hold_ring(f"{extra}\nregister('shop/notes'); os.remove('shop/notes')")
-            report = self.check([pid], 1, ["Close ./notes"])
-            self.assertEqual(report.count("it has ./notes open (since deleted)"), 1)
+        for extra in "", "file = open('shop/notes.md')":
+            open("shop/notes.md", "w").close()
+            pid = self.hold_ring(f"{extra}\nregister('shop/notes.md'); os.remove('shop/notes.md')")
+            report = self.check([pid], 1, ["Close ./notes.md"])
+            self.assertEqual(report.count("it has ./notes.md open (since deleted)"), 1)
 
     def test_ring_without_files_beside_other_descriptors(self):
         others = "import select; poll = select.epoll(); os.eventfd(0); libc.inotify_init()"
@@ -66,7 +64,7 @@ class Rings(ShopTest):
 
     def test_ring_that_is_only_mapped(self):
         pid = self.hold_ring("""
-register('shop/notes')
+register('shop/notes.md')
 assert libc.mmap(None, 1, mmap.PROT_READ, mmap.MAP_SHARED, ring, 0) != -1
 os.close(ring)""")
         self.check([pid], 3, [])
@@ -74,7 +72,7 @@ os.close(ring)""")
     def test_busy_ring(self):
         """The kernel leaves the files out of a ring's description while the ring is locked."""
         pid = self.hold_ring("""
-register('shop/notes')
+register('shop/notes.md')
 def probe():
     while True:
         libc.syscall(427, ring, 8, ctypes.create_string_buffer(16 + 8 * 64), 64)
@@ -83,7 +81,7 @@ threading.Thread(target=probe).start()""")
 
     def test_ring_whose_descriptor_keeps_moving(self):
         pid = self.hold_ring("""
-register('shop/notes')
+register('shop/notes.md')
 def hop(number):
     while True:
         moved = os.dup(number)

@@ -1,12 +1,11 @@
 #!/usr/bin/env python3
 """Runs the built program on real interpreters, and on programs that only name a script."""
 import os
-import subprocess
 import time
 import unittest
 from pathlib import Path
 
-from harness import ShopTest
+from harness import TREE, ShopTest, reasons_in
 
 SLEEP = "import time; print(flush=True); time.sleep(60)"
 RUNNING = "it is running ./serve.py"
@@ -27,10 +26,8 @@ class Scripts(ShopTest):
         return process.pid
 
     def check_step(self, pid, step, reasons):
-        for flags in [], ["--tree"]:
-            lines = self.check([pid], 1, [step], flags=flags).splitlines()
-            found = [line.removeprefix("      - ") for line in lines if line.startswith("      - ")]
-            self.assertEqual(found, reasons)
+        for flags in [], TREE:
+            self.assertEqual(reasons_in(self.check([pid], 1, [step], flags=flags)), reasons)
 
     def test_script_by_any_path(self):
         os.symlink("shop", "current")
@@ -43,20 +40,20 @@ class Scripts(ShopTest):
 
     def test_shell_script_is_open_too(self):
         report = self.check([self.start("bash", "shop/run.sh")], 1, ["Quit"])
-        self.assertIn("Quit\n      - it is running ./run.sh\n      - it has ./run.sh open\n", report)
+        self.assertEqual(reasons_in(report), ["it is running ./run.sh", "it has ./run.sh open"])
 
     def test_script_in_its_working_folder(self):
         pid = self.start("python3", "serve.py", cwd="shop")
         self.check_step(pid, "Quit", [RUNNING, "it is working in ./"])
 
     def test_siblings_hard_link(self):
-        subprocess.run(["cp", "-al", "shop/serve.py", "shop-old"], check=True)
+        self.copy_by_links()
         self.check([self.start("python3", "shop-old/serve.py")], 0, [])
-        self.check([self.start("python3", "shop-old/serve.py", "shop/notes")], 0, [])
+        self.check([self.start("python3", "shop-old/serve.py", "shop/notes.md")], 0, [])
 
     def test_code_that_is_no_path(self):
         for code in SLEEP, f"{SLEEP} # {'x' * 300}", f"{SLEEP} # {'x/' * 3000}":
-            self.check([self.start("python3", "-c", code, "shop/notes")], 0, [])
+            self.check([self.start("python3", "-c", code, "shop/notes.md")], 0, [])
 
     def test_viewer(self):
         pid = self.start("tail", "-f", "shop/serve.py")
