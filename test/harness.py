@@ -12,6 +12,8 @@ from pathlib import Path
 PROGRAM = os.path.abspath(os.environ["PROGRAM"])
 EACH = ["--each"]
 TREE = ["--tree"]
+DATA = "mmap.PROT_READ"
+CODE = "mmap.PROT_READ | mmap.PROT_EXEC"
 PR_CAPBSET_DROP = 24
 
 # A holder calls ready() once it holds its files, and ends when its input closes.
@@ -24,6 +26,13 @@ def ready():
     sys.stdin.read()
     os._exit(0)
 """
+
+
+def mapping(path, protection):
+    """Returns code that maps a file and closes it, so that only the mapping holds it."""
+    return f"""
+with open({path!r}) as file:
+    assert libc.mmap(None, 1, {protection}, mmap.MAP_PRIVATE, file.fileno(), 0) != -1"""
 
 
 def drop_capabilities():
