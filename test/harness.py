@@ -6,6 +6,7 @@ import signal
 import subprocess
 import sys
 import tempfile
+import time
 import unittest
 from pathlib import Path
 
@@ -86,6 +87,13 @@ class ShopTest(unittest.TestCase):
     def hold(self, code):
         """Runs Python code in a new application, and returns the PID that reported ready."""
         return int(self.start_holder(code).stdout.readline())
+
+    def wait_until(self, is_ready):
+        """For a process that can't say when it's ready."""
+        deadline = time.monotonic() + 60
+        while not is_ready():
+            self.assertLess(time.monotonic(), deadline)
+            time.sleep(0.01)
 
     def survey(self, pids, folder="shop", flags=(), **options):
         return subprocess.run(

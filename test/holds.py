@@ -6,7 +6,7 @@ import shutil
 import unittest
 from pathlib import Path
 
-from harness import CODE, DATA, ShopTest, mapping
+from harness import CODE, DATA, ShopTest, mapping, reasons_in
 
 
 class Holds(ShopTest):
@@ -44,9 +44,22 @@ os.chdir('/proc/self/fdinfo')""")
         self.check([pid], 1, ["Close ./queue", "Close ./src"])
         self.check([pid], 0, [], folder="shop-old")
 
+    def test_waiting_to_open_a_named_pipe_does_not_count(self):
+        os.mkfifo("shop/pipe")
+        pid = self.spawn("cat", "shop/pipe").pid
+        self.wait_until(lambda: "(cat) S" in Path(f"/proc/{pid}/stat").read_text())
+        self.check([pid], 0, [])
+
     def test_redirected_output(self):
         pid = self.hold("log = open('shop/log', 'w'); os.dup2(log.fileno(), 2)")
         self.assertIn("it sends its output to ./log\n", self.check([pid], 1, ["Quit"]))
+
+    def test_output_that_a_shell_has_moved_aside_gets_close(self):
+        script = "exec > shop/app.log; f() { sleep 60; }; f > /dev/null; echo done"
+        pid = self.spawn("bash", "-c", script).pid
+        self.wait_until(lambda: os.readlink(f"/proc/{pid}/fd/1") == "/dev/null")
+        report = self.check([pid], 1, ["Close ./app.log"])
+        self.assertEqual(reasons_in(report), ["it has ./app.log open"])
 
     def test_document_that_got_the_number_of_closed_output(self):
         pid = self.hold("os.close(2); file = open('shop/notes.md')")

@@ -3,8 +3,9 @@
 import ctypes
 import os
 import unittest
+from pathlib import Path
 
-from harness import TREE, ShopTest
+from harness import EACH, TREE, ShopTest, reasons_in
 
 IO_URING_SETUP = 425
 RING = f"""
@@ -56,6 +57,19 @@ class Rings(ShopTest):
             pid = self.hold_ring(f"{extra}\nregister('shop/notes.md'); os.remove('shop/notes.md')")
             report = self.check([pid], 1, ["Close ./notes.md"])
             self.assertEqual(report.count("it has ./notes.md open (since deleted)"), 1)
+
+    def test_registered_and_open_files_crowd_a_folder_together(self):
+        os.mkdir("shop/data")
+        for name in "abcde":
+            Path("shop/data", name).touch()
+        pid = self.hold_ring("""
+register('shop/data/a', 'shop/data/b', 'shop/data/c')
+kept = [open(f'shop/data/{name}') for name in 'cde']""")
+        reasons = [f"it has ./data/{name} open" for name in "abcde"]
+        report = self.check([pid], 1, ["Close everything under ./data/"])
+        self.assertEqual(reasons_in(report), reasons[:3] + ["and 2 more"])
+        report = self.check([pid], 1, [f"Close ./data/{name}" for name in "abcde"], flags=EACH)
+        self.assertCountEqual(reasons_in(report), reasons)
 
     def test_ring_without_files_beside_other_descriptors(self):
         others = "import select; poll = select.epoll(); os.eventfd(0); libc.inotify_init()"

@@ -1,6 +1,8 @@
 #!/usr/bin/env python3
 """Runs the built program on real interpreters, and on programs that only name a script."""
 import os
+import shutil
+import sys
 import time
 import unittest
 from pathlib import Path
@@ -45,6 +47,47 @@ class Scripts(ShopTest):
     def test_script_in_its_working_folder(self):
         pid = self.start("python3", "serve.py", cwd="shop")
         self.check_step(pid, "Quit", [RUNNING, "it is working in ./"])
+
+    def test_interpreter_that_an_upgrade_has_deleted(self):
+        shutil.copy(sys.executable, "python3.99")
+        pid = self.start("./python3.99", "shop/serve.py")
+        os.remove("python3.99")
+        self.check_step(pid, "Quit", [RUNNING])
+
+    def test_rename_hides_a_script_unless_it_is_open(self):
+        python, bash = self.start("python3", "shop/serve.py"), self.start("bash", "shop/run.sh")
+        os.rename("shop", "retired")
+        self.check([python], 0, [], folder="retired")
+        report = self.check([bash], 1, ["Close ./run.sh"], folder="retired")
+        self.assertEqual(reasons_in(report), ["it has ./run.sh open"])
+
+    def test_no_option_is_understood(self):
+        Path("viewer.py").write_text(SLEEP)
+        self.check([self.start("python3", "-m", "viewer", "shop/notes.md")], 0, [])
+        self.check([self.start("python3", "-W", "ignore", "shop/serve.py")], 0, [])
+        pid = self.start("python3", "-mviewer", "shop/notes.md")
+        self.check_step(pid, "Quit", ["it is running ./notes.md"])
+
+    def test_helpers_script(self):
+        p = self.start("python3", "-c", """
+import subprocess
+child = subprocess.Popen(['python3', 'shop/serve.py'], stdout=subprocess.PIPE)
+child.stdout.readline()
+with open('child', 'w') as file: file.write(str(child.pid))
+print(flush=True)
+child.wait()""")
+        c = Path("child").read_text()
+        self.check([p], 0, [])
+        report = self.check([p], 1, ["Quit, and see that its helpers end too"], flags=TREE)
+        self.assertIn(f"\npython3 (pid {p})\n  [ ] Quit", report)
+        self.assertEqual(reasons_in(report), [f"python3 (pid {c}) is running ./serve.py"])
+
+    def test_path_that_may_not_be_looked_up(self):
+        shutil.copy("shop/serve.py", "shop-old")
+        pid = self.start("python3", "shop-old/serve.py")
+        os.chmod("shop-old", 0)
+        gap = rf"couldn't be fully inspected.*\n  python3 \(pid {pid}\): .*: access is denied\n"
+        self.assertRegex(self.check([pid], 3, []), gap)
 
     def test_siblings_hard_link(self):
         self.copy_by_links()
