@@ -3,6 +3,7 @@ import exec { FakeExec, FakeStreams, Script, Scripts }
 import file_details
 import io
 import system
+import ./failures { for_each_failure }
 import ./folders { Folder }
 import ./machine { FakeProcess, start }
 import ./surveys { Survey, conduct }
@@ -79,12 +80,5 @@ test "whichever call fails, a script isn't overlooked" {
   start_command("python3", [each(Word.all.filter(word => word.script is not none))])
   Exec.register("readlink", Script { code: 1 })
   folder = Folder.scan("/shop")
-  for length in [1, 10, 1000] {
-    for position in 0..100 {
-      Fs.failing_calls = [position] + List.filled(length - 1, 0)
-      expect conduct(folder, [10]).verdict() is not :free
-    }
-
-    expect Fs.failing_calls.size == length  // Every call has had its turn.
-  }
+  for_each_failure(() => { expect conduct(folder, [10]).verdict() is not :free })
 }

@@ -3,6 +3,7 @@ import exec { FakeExec, FakeStreams, Script, Scripts }
 import file_details
 import io
 import system
+import ./failures { for_each_failure }
 import ./folders { Folder }
 import ./holds { Kind }
 import ./machine { FakeProcess, HideUnlinked, JustRenamed, start }
@@ -68,24 +69,6 @@ fn start_with_readlink(thread: FakeProcess) {
 fn mount_file(source: Path, point: Str) {
   file_details.make_hard_link(source, system.any_path(point))
   io.append_lines("/proc/self/mountinfo", machine.mount_line(point))
-}
-
-// Runs `check` with the failure at each call in turn, and last with no failure. A look at a link
-// is retried, so the failure is also made to outlast the retries, and never to end.
-fn for_each_failure<E>(check: fn() fails E) {
-  for length in [1, 10, 1000] {
-    var position = 0, was_reached = true
-    while was_reached {
-      Fs.failing_calls = [position] + List.filled(length - 1, 0)
-      check()
-      was_reached = Fs.failing_calls.size < length
-      position += 1
-    }
-
-    expect position > 20  // Even the simplest inspection makes more calls than this.
-  }
-
-  Fs.failing_calls = []
 }
 
 fn survey_of(folder: Folder) -> Survey {
@@ -408,10 +391,7 @@ test "no one call that goes wrong makes an open link in a sibling count" {
   kind: Kind = each(:open_file, :output, :executable)
   Route.link_in_sibling.start_holder(kind, :only_thread)
   folder = Folder.scan("/shop")
-  failing_call = each(0..=80)
-  Fs.failing_calls = [failing_call]
-  expect survey_of(folder).holds == []
-  if failing_call == 80 { expect not Fs.failing_calls.is_empty() }  // Every call has had its turn.
+  for_each_failure(lengths: [1], () => { expect survey_of(folder).holds == [] })
 }
 
 test "each name that's held is a reason, and has a Close step unless the process must quit" {

@@ -1,4 +1,5 @@
 import system { FakeDisk }
+import ./failures { for_each_failure }
 
 fn disk_with_shop() -> FakeDisk {
   var disk = FakeDisk.new()
@@ -61,14 +62,12 @@ test "a part that can't be read is noted, and the rest is scanned" {
 test "whichever call fails, a scan knows every file or says that it doesn't" {
   paths = ["/shop", "/shop/src", "/shop/src/cart.c", "/shop/private", "/shop/private/key"]
   files = paths.map(path => id_at(system.any_path(path)))
-  failing_call = each(0..=50)
-  Fs.failing_calls = [failing_call]
-  shop = Folder.scan("/shop") catch _ { return }
-  if shop.unreadable.is_empty() {
-    expect files.all(file => shop.locate(file, :unknown) is not none)
-  }
-
-  if failing_call == 50 { expect not Fs.failing_calls.is_empty() }  // Every call has had its turn.
+  for_each_failure(lengths: [1], min_calls: paths.size, () => {
+    shop = Folder.scan("/shop") catch _ { return }
+    if shop.unreadable.is_empty() {
+      expect files.all(file => shop.locate(file, :unknown) is not none)
+    }
+  })
 }
 
 expect path_below("/", "/etc/hosts") == "etc/hosts"

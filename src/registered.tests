@@ -4,6 +4,7 @@ import file_details
 import io
 import system
 import unix { FileInfo, Metadata }
+import ./failures { for_each_failure }
 import ./folders { Folder }
 import ./machine { FakeProcess, HideUnlinked, start }
 import ./surveys { Survey, conduct }
@@ -98,12 +99,5 @@ test "a ring that doesn't list its files wasn't inspected" {
 test "whichever call fails, a registered file isn't overlooked" {
   anonymous = start_entries([each(Entry.all.filter(entry => entry.held is not none))])
   folder = Folder.scan("/shop")
-  for length in [1, 10, 1000] {
-    for position in 0..100 {
-      Fs.failing_calls = [position] + List.filled(length - 1, 0)
-      expect anonymous.survey(folder).verdict() is not :free
-    }
-
-    expect Fs.failing_calls.size == length  // Every call has had its turn.
-  }
+  for_each_failure(() => { expect anonymous.survey(folder).verdict() is not :free })
 }

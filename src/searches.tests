@@ -1,5 +1,6 @@
 import exec { FakeExec, FakeStreams, Scripts }
 import io
+import ./failures { for_each_failure }
 import ./machine { Change, Cue, FakeProcess, Timeline, me, own_pid, start }
 import ./report
 
@@ -70,16 +71,9 @@ test "whichever call fails, a holder that's mine or a descendant isn't overlooke
   given: List<Pid> = if each(false, true) { [200] } else { [] }
   Exec.only_scripts = true
   folder = Folder.scan("/shop")
-  length = each(1, 2, 10, 1000)
-  var position = 0, was_reached = true
-  while was_reached {
-    Fs.failing_calls = [position] + List.filled(length - 1, 0)
+  for_each_failure(lengths: [each(1, 2, 10, 1000)], min_calls: 40, () => {
     expect conduct(folder, given, []).verdict() is not :free
-    was_reached = Fs.failing_calls.size < length
-    position += 1
-  }
-
-  expect position > 40
+  })
 }
 
 fn Survey.holders(self) -> List<Int> { @holds.map(hold => hold.process) }

@@ -1,5 +1,6 @@
 import exec { FakeExec, FakeStreams, Scripts }
 import file_details
+import ./failures { for_each_failure }
 import ./machine { FakeProcess, start }
 
 with Fs, Disk, FileInfo, FileControl = machine.disk()
@@ -51,9 +52,8 @@ test "whichever system call fails, a held folder isn't free"
       FakeProcess { ..idle, mappings: [("r-xp", "/shop/plugin.so")] },
     )
   )
-  failing_call = each(0..=100)
-  Fs.failing_calls = [failing_call]
-  folder = Folder.scan("/shop") catch _ { return }
-  expect conduct(folder, [10]).verdict() is not :free
-  if failing_call == 100 { expect not Fs.failing_calls.is_empty() }  // Every call has had its turn.
+  for_each_failure(lengths: [1], () => {
+    folder = Folder.scan("/shop") catch _ { return }
+    expect conduct(folder, [10]).verdict() is not :free
+  })
 }
