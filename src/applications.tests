@@ -28,8 +28,7 @@ fn owner_under(program: Str, is_replaced: Bool) -> Pid {
   io.make_folders("/bin")
   io.save("/bin/{program}", "")
   executable = if is_replaced { machine.delete("/bin/{program}") } else { "/bin/{program}" }
-  Exec.register("readlink", Script { steps: [:stdout(machine.kernel_name(executable))] })
-  start(FakeProcess { pid: 10, name: "run.sh", executable })
+  machine.start_with_readlink(FakeProcess { pid: 10, name: "run.sh", executable })
   start(helper)
   with Disk = HideUnlinked {} { owner(11) }
 }

@@ -1,5 +1,5 @@
 // Inspects a process that goes on working between any two of the program's system calls.
-import exec { FakeExec, FakeStreams, Script, Scripts }
+import exec { FakeExec, FakeStreams, Scripts }
 import file_details
 import random
 import system
@@ -64,9 +64,7 @@ fn survey_busy(phases: [FakeProcess], pace: Int, seed: Int) -> Survey {
   for at, phase in phases {
     start(FakeProcess { ..phase, pid: first_phase + at })
     for (number, path) in phase.descriptors {
-      if machine.kernel_name(path) == path { continue }
-      script = Script { steps: [:stdout(machine.kernel_name(path))] }
-      Exec.register("readlink", script, ["-n", "--", "/proc/10/fd/{number}"])
+      if machine.kernel_name(path) != path { machine.answer_readlink(10, "fd/{number}", path) }
     }
   }
 

@@ -6,10 +6,10 @@ import system
 import ./failures { for_each_failure }
 import ./folders { Folder }
 import ./holds { Kind }
-import ./machine { FakeProcess, HideUnlinked, JustRenamed, start }
+import ./machine { FakeProcess, HideUnlinked, JustRenamed, start, start_with_readlink }
 import ./surveys { Survey, conduct }
 import ./checklist
-import ./report
+import ./report { steps_in }
 
 with Fs, Disk, FileInfo, FileControl = machine.disk()
 with Exec, Scripts = FakeExec.new(), Net = FakeStreams.new()
@@ -50,19 +50,6 @@ fn start_holding(kind: Kind, path: Str, holder: Holder) {
     executable: thread.executable,
     mappings: thread.mappings,
   })
-}
-
-fn start_with_readlink(thread: FakeProcess) {
-  start(thread)
-  var links = thread.descriptors.map(((descriptor, path)) => ("fd/{descriptor}", path))
-  links.append([("cwd", thread.working_folder), ("root", thread.root_folder)])
-  if thread.executable is some(path) { links.push(("exe", path)) }
-
-  Exec.only_scripts = true
-  for (link, path) in links {
-    script = Script { steps: [:stdout(machine.kernel_name(path))] }
-    Exec.register("readlink", script, ["-n", "--", "/proc/{thread.pid}/{link}"])
-  }
 }
 
 // A fake disk has no bind mounts, so a file's is played by a hard link that `mountinfo` lists.
@@ -409,10 +396,9 @@ test "each name that's held is a reason, and has a Close step unless the process
   if first is :executable { add_hold(edit process, :library, path) }  // A program is mapped too.
   start_with_readlink(process)
 
-  lines = report.render(survey_of(Folder.scan("/shop"))).lines().map(line => Text(line))
-  reasons = lines.filter(line => line.starts_with("      - "))
+  text = report.render(survey_of(Folder.scan("/shop")))
+  reasons = text.lines().filter(line => line.starts_with("      - "))
   expect reasons.map(reason => reason.cut('/').1?.first_bytes(1) else "").sorted() == ["a", "b"]
   can_close = [first, second].all(kind => kind is :open_file | :mapped_data)
-  expect lines.filter_map(line => line.strip_prefix("  [ ] ")).sorted()
-    == if can_close { ["Close ./a", "Close ./b"] } else { ["Quit"] }
+  expect steps_in(text).sorted() == if can_close { ["Close ./a", "Close ./b"] } else { ["Quit"] }
 }

@@ -1,7 +1,10 @@
 // Lays out a project and some processes on a fake disk, the way Linux shows them in /proc.
+import exec { FakeExec, FakeStreams, Script, Scripts }
 import file_details
 import io
 import system { FakeDisk }
+
+with Exec, Scripts = FakeExec.new(), Net = FakeStreams.new()
 
 pub const me = 1000
 pub const own_pid = 900
@@ -152,6 +155,22 @@ pub fn delete(path: Str) -> Text {
 // What readlink and the `maps` file call a held file.
 pub fn kernel_name(path: Str) -> Text {
   if path.strip_prefix("/unlinked") is some(former) { "{former} (deleted)" } else { path }
+}
+
+// Has readlink name the file behind one of a process's links, such as "fd/3". It can't be run on a
+// link that it hasn't been told of.
+pub fn answer_readlink(pid: Int, part: Str, path: Str) {
+  Exec.only_scripts = true
+  script = Script { steps: [:stdout(kernel_name(path))] }
+  Exec.register("readlink", script, ["-n", "--", "/proc/{pid}/{part}"])
+}
+
+pub fn start_with_readlink(fake: FakeProcess) {
+  start(fake)
+  answer_readlink(fake.pid, "cwd", fake.working_folder)
+  answer_readlink(fake.pid, "root", fake.root_folder)
+  if fake.executable is some(path) { answer_readlink(fake.pid, "exe", path) }
+  for (descriptor, path) in fake.descriptors { answer_readlink(fake.pid, "fd/{descriptor}", path) }
 }
 
 // As on Linux, a link to a deleted file can be followed, but doesn't resolve to a path.

@@ -3,6 +3,7 @@ import file_details
 import unix
 import server/scenarios { CommandResult, main_host, run_command, write_file }
 import ./machine { FakeProcess, me, start }
+import ./report { steps_in }
 
 fn main_as(user: Int) -> u8 {
   with unix.Process = unix.FakeProcess { own_user: user } { main() }
@@ -347,10 +348,6 @@ fn start_in_data(names: Str) {
   }
 
   start(editor)
-}
-
-fn steps_in(report: Str) -> List<Text> {
-  report.lines().filter_map(line => Text(try line.strip_prefix("  [ ] ")))
 }
 
 test "in all three forms a crowded folder gets one step, unless --each is given" with scenarios {

@@ -92,6 +92,9 @@ fn read_steps(report: Str) -> List<PrintedStep> {
   steps
 }
 
+// Returns just the instructions, for other modules' tests.
+pub fn steps_in(report: Str) -> List<Text> { read_steps(report).map(step => step.instruction) }
+
 // This follows the table in README.md.
 fn PrintedStep.frees(self, sample: Sample) -> Bool {
   if @heading != "editor (pid {sample.application})" { return false }

@@ -2,7 +2,7 @@ import exec { FakeExec, FakeStreams, Scripts }
 import io
 import ./failures { for_each_failure }
 import ./machine { Change, Cue, FakeProcess, Timeline, me, own_pid, start }
-import ./report
+import ./report { steps_in }
 
 with Fs, Disk, FileInfo, FileControl = machine.disk()
 with Exec, Scripts = FakeExec.new(), Net = FakeStreams.new()
@@ -148,11 +148,6 @@ test "if a later look fails, the holds that were found are kept" {
   expect survey.holders() == [300] and survey.doubts is [:unlisted(_)]
 }
 
-fn Survey.steps(self) -> List<Text> {
-  text = report.render(self)
-  text.lines().filter_map(line => line.strip_prefix("  [ ] ")).map(step => Text(step))
-}
-
 // The changes come when an idle worker has been found, and before it's checked.
 fn survey_with_worker(changes: [Change]) -> Survey {
   start(bash)
@@ -167,7 +162,7 @@ test "a worker that ends after it's found leaves the folder free of the rest" {
 
 test "a child that it starts just before has the one step" {
   survey = survey_with_worker(handover(300))
-  expect survey.verdict() == :in_use and survey.steps() == ["Close ./notes.md"]
+  expect survey.verdict() == :in_use and steps_in(report.render(survey)) == ["Close ./notes.md"]
   expect report.render(survey).contains("\nworker (pid 301)\n")
 }
 
@@ -182,7 +177,7 @@ test "if every look finds a new process, the report says that they kept starting
 
   (survey, _) = survey_during(cues)
   expect survey.verdict() == if is_held { :in_use } else { :unknown }
-  expect survey.steps() == if is_held { ["Close ./notes.md"] } else { [] }
+  expect steps_in(report.render(survey)) == if is_held { ["Close ./notes.md"] } else { [] }
   expect report.render(survey)
     .contains("\n  processes kept starting, so the newest weren't checked\n")
   expect not procfs.is_gone(1049) and procfs.is_gone(1050)  // There were 50 looks.
