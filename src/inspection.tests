@@ -1,3 +1,6 @@
+import exec { FakeExec, FakeStreams, Scripts }
+import ./checklist
+import ./holders
 import ./machine { Cue, FakeProcess, Timeline, start }
 
 with Fs, Disk, FileInfo, FileControl = machine.disk()
@@ -171,6 +174,19 @@ test "a mapped file keeps its identity when it's deleted, whichever subvolume it
   io.remove(system.any_path("{parent}/gone"))
   io.save("/proc/10/maps", io.read_text("/proc/10/maps").replace(path, "{path} (deleted)"))
   expect inspect_shop(10).sightings.map(sighting => sighting.file) == [file]
+}
+
+test "a deleted file that's both open and mapped has one step, beside a subvolume"
+    with Exec, Scripts = FakeExec.new(), Net = FakeStreams.new() {
+  Fs.mount("/shop/src")
+  path = machine.delete("/shop/data.db")
+  machine.start_with_readlink(FakeProcess {
+    pid: 10,
+    descriptors: [(3, path)],
+    mappings: [("rw-s", path)],
+  })
+
+  expect checklist.plan(holders.survey_of(Folder.scan("/shop")).holds).size == 1
 }
 
 test "a mapped file that may be ours, but whose path leads nowhere, is a failure" {

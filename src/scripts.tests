@@ -30,7 +30,7 @@ table Word      | text: Str               | script: Str? {
   empty         | ""                      | none
 }
 
-const interpreters: List<Text> = [
+const interpreter_files: List<Text> = [
   "python", "python3.12", "node", "node-22", "perl5.36.0", "ruby3.1", "php8.2", "sh", "bash",
   "dash", "zsh-5.9",
 ]
@@ -67,7 +67,7 @@ test "an interpreter runs what its first operand leads to, and nothing else" (wo
 }
 
 test "each interpreter is known, with or without a version" {
-  start_command(each(interpreters), [:option, :absolute])
+  start_command(each(interpreter_files), [:option, :absolute])
   expect running_scripts() == ["server"]
 }
 
