@@ -3,6 +3,7 @@
 import io
 import ./holds { Pid }
 import ./procfs
+import ./versions
 
 pub data Process { pid: Pid, name: Text }
 
@@ -26,8 +27,6 @@ const launchers: List<Text> = [
   "gnome-shell", "plasmashell", "cinnamon", "mate-panel", "xfce4-panel", "xfce4-session",
 ]
 
-pub const version_chars = ascii_set("0123456789.-")
-
 // Returns the main process of the application, which is the process itself or an ancestor.
 pub fn owner_of(process: Process) -> Process {
   // Nobody is told to quit a shell, the first process or another job for this process's holds.
@@ -42,7 +41,10 @@ pub fn owner_of(process: Process) -> Process {
     invariant is_same_job(process.pid, owner)
 
     parent = look_up(pid) catch _ { break }
-    if not is_helper(owner, parent) or may_be_this_program(pid) { break }
+    if not is_helper(owner, parent) { break }
+
+    // In doubt it's this program, which leaves the process an application of its own.
+    if (procfs.is_this_program(pid) catch _ { true }) { break }
     visited.add(pid)
     owner = parent
   }
@@ -72,11 +74,6 @@ spec fn is_same_job(pid: Pid, other: Relative) -> Bool {
   }
 }
 
-fn may_be_this_program(pid: Pid) -> Bool {
-  own = procfs.own_process() catch _ { return true }
-  pid == own
-}
-
 // A shell gives each job a process group, and a desktop gives each application a control group.
 fn is_helper(child: Relative, parent: Relative) -> Bool {
   program = parent.program else return false  // It may be a shell.
@@ -100,6 +97,6 @@ fn look_up(pid: Pid) -> Relative {
 // A shell that runs a script is named after the script, so its executable is the better guide. That
 // may have a version in its name, as ksh93 has.
 fn program_of(pid: Pid) -> Text? {
-  file_name = procfs.program_of(pid) catch _ { return none }
-  file_name.trim_chars(version_chars)
+  file_name = procfs.executable_name_of(pid) catch _ { return none }
+  versions.trim_both_ends(file_name)
 }

@@ -120,7 +120,11 @@ fn Search.check_process(edit self, process: Pid) {
 
   if not has_checked_a_thread { return check_zombie(process) }
   busy = procfs.threads_of(process).filter(thread => @has_run(thread) catch _ { true })
-  if not busy.is_empty() and not is_this_program(process) { @recheck(process, busy) }
+  if busy.is_empty() { return }
+
+  // This program is always busy, and each of its looks has a descriptor that the next can't find.
+  // In doubt it's another, since a hold could be missed without the rechecks.
+  if not (procfs.is_this_program(process) catch _ { false }) { @recheck(process, busy) }
 }
 
 // Whether the thread has run since the process's check began.
@@ -130,11 +134,6 @@ fn Search.has_run(self, thread: Pid) -> Bool {
 
 fn check_zombie(process: Pid) {
   if not procfs.stat_of(process).is_zombie() { fail io.error("/proc/{process}/task", :changed) }
-}
-
-// The program is always running, and each of its looks has a descriptor that the next can't find.
-fn is_this_program(process: Pid) -> Bool {
-  (procfs.own_process() == process) catch _ { false }
 }
 
 // A thread that ran during the check may have moved a hold out of its way, as a shell does around
@@ -430,8 +429,8 @@ fn Search.trace(edit self, thread: Pid, file: FileId, take name: Name) -> Name {
   if @folder.encloses(name) or not @folder.has(file) { return name }
   (above, some(last)) = path.cut_last('/') else return name
 
-  // A holder in a container has mounts of its own, so the path is tried from its root first.
-  for root in ["/proc/{thread}/root", ""] {
+  // A way into the folder from either root is enough, so a path that leads elsewhere isn't the end.
+  for root in procfs.roots_for(thread) {
     match look_up("{root}{above}/") {
       :found(parent) => if @folder.path_in(parent, last) is some(inside) {
         is_there = not last.is_empty() and look_up("{root}{path}") == :found(file)
@@ -516,7 +515,7 @@ fn identify_mapped(mapped: FileId, lookup: Lookup, device: Int?) -> FileId {
 
 fn name_of(file: FileId, path: Str, lookup: Lookup) -> Name {
   if lookup == :found(file) { return :current(path) }  // A real name can end in " (deleted)" too.
-  if path.strip_suffix(" (deleted)") is some(former) { return :deleted(former) }
+  if procfs.former_path(path) is some(former) { return :deleted(former) }
 
   // A path that can't be checked is believed, since missing a hold is the worse mistake.
   if lookup is :failed { :current(path) } else { :unconfirmed(path) }

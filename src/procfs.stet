@@ -69,6 +69,9 @@ pub fn own_process() -> Pid {
   parse_process_id(read_text(path)) else fail io.error(path, :unsupported)
 }
 
+// Fails if there's no telling, since the safe answer then depends on why it's asked.
+pub fn is_this_program(process: Pid) -> Bool { own_process() == process }
+
 // In doubt this is false.
 pub fn is_gone(process: Pid) -> Bool {
   not (io.exists("/proc/{process}") catch _ { true })
@@ -99,10 +102,14 @@ pub fn details_of(thread: Pid, descriptor: Int, file: FileId) -> Details {
   parse_details(text) else fail io.error(path, :unsupported)
 }
 
+// Returns the path that a file had, if the kernel's name for it says that it was deleted. A real
+// name can end in the same way, which only a look at the file can tell.
+pub fn former_path(name: Str) -> Str? { name.strip_suffix(" (deleted)") }
+
 // Whether the kernel's name for a file is that of a pipe, a socket, shared memory or the like.
 pub fn is_pathless(name: Str) -> Bool {
   if name.starts_with("/") {
-    return name.starts_with("/memfd:") and name.ends_with(" (deleted)")
+    return name.starts_with("/memfd:") and former_path(name) is not none
   }
 
   name == "<none>" or name.starts_with("anon_inode:") or name.contains(":[")
@@ -142,16 +149,20 @@ pub fn mount_points_with(thread: Pid) -> Set<Text> {
   Set.of(lines.map(line => parse_mount_point(line) else fail io.error(path, :unsupported)))
 }
 
+// Returns what to put before a thread's absolute path to follow it, in the order to try. A thread
+// in a container has mounts of its own, so its root comes first, and then this program's.
+pub fn roots_for(thread: Pid) -> List<Text> { ["/proc/{thread}/root", ""] }
+
 pub fn executable_link(thread: Pid) -> Path {
   link: Path = "/proc/{thread}/exe"
   link.any_links()
 }
 
-// Returns the executable's file name, even if an upgrade has deleted it.
-pub fn program_of(thread: Pid) -> Text {
+// Returns the executable's file name with any version in it, even if an upgrade has deleted it.
+pub fn executable_name_of(thread: Pid) -> Text {
   link = executable_link(thread)
   path = target_of(link)
-  path.trim_suffix(" (deleted)").cut_last('/').1 else fail io.error(link, :unsupported)
+  (former_path(path) else path).cut_last('/').1 else fail io.error(link, :unsupported)
 }
 
 // These follow the program's name. A zombie or a kernel thread has none.

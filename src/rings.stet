@@ -49,7 +49,7 @@ fn Search.check_registered(edit self, thread: Pid, name: Str) {
     return @examine(:open_file, file, @trace(thread, file, name_of(file, name, lookup)))
   }
 
-  former = name.strip_suffix(" (deleted)") else fail untold(name)
+  former = procfs.former_path(name) else fail untold(name)
   if @folder.device_for(:deleted(former)) is some(device) {
     return @examine(:open_file, FileId { device, inode: unknown_inode }, :deleted(former))
   }
@@ -59,9 +59,13 @@ fn Search.check_registered(edit self, thread: Pid, name: Str) {
   @has_ruled_out_by_path = true
 }
 
-// A holder in a container has mounts of its own, so the path is tried from its root first.
+// Only the path says which file is meant, so it's the first that it leads to.
 fn identify_for(thread: Pid, path: Str) -> FileId? {
-  identify(system.any_path("/proc/{thread}/root{path}")) else identify(system.any_path(path))
+  for root in procfs.roots_for(thread) {
+    if identify(system.any_path("{root}{path}")) is some(file) { return file }
+  }
+
+  none
 }
 
 // Returns the nearest that still exists.

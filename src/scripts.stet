@@ -1,8 +1,8 @@
 // Tells which script a process is running. There's no sure sign of one, so the rule is simple: it's
 // an interpreter's first argument that isn't an option.
-import ./applications { version_chars }
 import ./holds { Pid }
 import ./procfs
+import ./versions
 
 const interpreters: List<Text> = [
   "python", "node", "perl", "ruby", "php", "sh", "bash", "dash", "zsh",
@@ -22,19 +22,19 @@ const own_paths: List<(Text, Text)> = [
 pub fn path_of(thread: Pid) -> Text? {
   // Only an interpreter is ever said to run a script, whatever a viewer's arguments are.
   claim if succeeds and result is not none {
-    any procfs.program_of(asked) returned program { asked == thread and is_interpreter(program) }
+    any procfs.executable_name_of(asked) returned name { asked == thread and is_interpreter(name) }
   }
 
   arguments = procfs.arguments_of(thread)
   operand = try arguments.first_where(argument => not argument.starts_with("-"))
-  if not is_interpreter(procfs.program_of(thread)) { return none }
+  if not is_interpreter(procfs.executable_name_of(thread)) { return none }
 
   // If it called `exec` meanwhile, those were another program's, and it's checked again as busy.
   if procfs.arguments_of(thread) != arguments { return none }
   "/proc/{thread}/{place_of(operand)}"
 }
 
-fn is_interpreter(program: Str) -> Bool { interpreters.has(program.trim_end_chars(version_chars)) }
+fn is_interpreter(file_name: Str) -> Bool { interpreters.has(versions.trim_end(file_name)) }
 
 fn place_of(path: Str) -> Text {
   for (own, place) in own_paths {
