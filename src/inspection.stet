@@ -15,15 +15,32 @@ pub data Sighting { kind: Kind, file: FileId, place: Place, is_guess: Bool }
 // If there's a failure, the process may hold more than was sighted.
 pub data Inspection { sightings: List<Sighting>, failure: io.Error? }
 
-const link_attempts = 10
-const busy_link_attempts = 200  // Most looks at a busy thread's descriptor may fail.
-const steady_looks = 20
-const clear_rechecks = 32  // One recheck misses a shell's moving descriptor about half the time.
-const max_rechecks = 320
+// A failure or a doubt about a link is believed once it has lasted for this many attempts.
+const attempts_until_lasting = 10
+
+// But a busy thread's link gets this many attempts to be followed, since most of them may fail.
+const max_attempts_at_busy_link = 200
+
+// A doubtful name is believed if its link keeps that name and file for this many further reads.
+const reads_until_steady = 20
+
+// A busy process needs this many rechecks that follow every descriptor, since one misses a shell's
+// moving descriptor about half the time. If they take more tries than the limit, it's given up on.
+const clear_rechecks_needed = 32
+const max_rechecks_tried = 320
+
 const owner_may_write = 0o200
 
 // One of the links that /proc has for each thread, or a path through one of them.
 type Link = executable | root_folder | working_folder | descriptor(Int) | script(path: Text)
+
+// What one attempt to follow a link has led to.
+data Attempt {
+  thread: Pid,
+  link: Link,
+  held: Metadata,
+  has_lasted: Bool,  // Enough attempts have failed that a doubt isn't likely to clear up.
+}
 
 type Search {
   folder: read Folder,
@@ -142,7 +159,7 @@ fn check_zombie(process: Pid) {
 fn Search.recheck(edit self, process: Pid, take threads: List<Pid>) {
   @is_busy = true
   var clear_count = 0
-  for turn in 0..max_rechecks {
+  for turn in 0..max_rechecks_tried {
     // No further hold could change a step to quit.
     if @sightings.any(sighting => takes_quitting(sighting.kind)) { return }
     if threads.is_empty() { threads = procfs.threads_of(process).filter(is_running) }
@@ -155,7 +172,7 @@ fn Search.recheck(edit self, process: Pid, take threads: List<Pid>) {
     }
 
     if not is_running(thread) { threads.retain(is_running) } else if is_clear { clear_count += 1 }
-    if clear_count == clear_rechecks { return }
+    if clear_count == clear_rechecks_needed { return }
   }
 
   fail io.error("/proc/{process}/fd", :changed)
@@ -251,10 +268,10 @@ spec fn was_followed(thread: Pid, link: Link) -> Bool {
 fn Search.check_link(edit self, thread: Pid, link: Link) {
   claim if succeeds { was_followed(thread, link) }
 
-  for attempt in 1..=busy_link_attempts {
-    has_lasted = attempt >= link_attempts
+  for attempt in 1..=max_attempts_at_busy_link {
+    has_lasted = attempt >= attempts_until_lasting
     @follow_link(thread, link, has_lasted) catch e {
-      if attempt == busy_link_attempts { fail e }
+      if attempt == max_attempts_at_busy_link { fail e }
       if has_lasted and not (@has_run(thread) catch _ { false }) { fail e }
       continue
     }
@@ -267,7 +284,9 @@ fn Search.check_link(edit self, thread: Pid, link: Link) {
 fn Search.follow_link(edit self, thread: Pid, link: Link, has_lasted: Bool) {
   path = link.path_for(thread).any_links()
   held = file_details.metadata(path, true) else return check_let_go(@folder, thread, link)
-  if @folder.shares_device_with(folders.id_of(held)) { @name_link(thread, link, held, has_lasted) }
+  if @folder.shares_device_with(folders.id_of(held)) {
+    @name_link(Attempt { thread, link, held, has_lasted })
+  }
 
   if link is :descriptor(number) and held.kind is :unknown {
     @check_anonymous(thread, number, folders.id_of(held))
@@ -276,32 +295,20 @@ fn Search.follow_link(edit self, thread: Pid, link: Link, has_lasted: Bool) {
   @caught.add(link)
 }
 
-fn Search.name_link(edit self, thread: Pid, link: Link, held: Metadata, has_lasted: Bool) {
-  path = link.path_for(thread).any_links()
+// Finds the name by which a link's file is held. Fails, for another attempt, if it isn't believed.
+fn Search.name_link(edit self, attempt: Attempt) {
+  Attempt { thread, link, held, .. } = attempt
   file = folders.id_of(held)
   kind = link.kind_for(thread)
-
-  // With no hard link to be held by, one of the folder's files counts whatever name is found.
-  is_held = @folder.has(file) and held.links == 1
-  target = (@unresolved.get((link, file)) else procfs.target_of(path)) catch e {
-    // A file that the scan didn't see may have been deleted from the folder.
-    if not (is_held or (has_lasted and @folder.has(file) and is_steady(path, file, none))) {
-      fail e
-    }
-
+  target = (@unresolved.get((link, file)) else procfs.target_of(attempt.path())) catch e {
+    if not attempt.believes(@folder, :unknown, none) { fail e }
     return @examine(kind, file, :unknown)
   }
 
   lookup = look_up(target)
   if not @examined.has((kind, file, target)) {
     name = @trace(thread, file, name_of(file, target, lookup))
-    is_in_doubt =
-      @folder.has(file) and name is not :separate_link | :mounted(..) and not @folder.encloses(name)
-    may_clear_up = name is not :deleted(_) and not has_lasted
-    if is_in_doubt and not is_held and (may_clear_up or not is_steady(path, file, target)) {
-      fail io.error(path, :changed)
-    }
-
+    if not attempt.believes(@folder, name, target) { fail io.error(attempt.path(), :changed) }
     @examine(kind, file, name)
     @examined.add((kind, file, target))
   }
@@ -309,10 +316,30 @@ fn Search.name_link(edit self, thread: Pid, link: Link, held: Metadata, has_last
   if lookup is not :found(_) { @unresolved[(link, file)] = target }
 }
 
+fn Attempt.path(self) -> Path { @link.path_for(@thread).any_links() }
+
+// Whether the file may be judged by this name, which was made of the link's target if it has one.
+fn Attempt.believes(self, folder: Folder, name: Name, target: Str?) -> Bool {
+  file = folders.id_of(@held)
+
+  // A file that the scan didn't see may have been deleted from the folder. Any name will tell.
+  if not folder.has(file) { return name is not :unknown }
+
+  // One of the folder's files is settled by a name that's known to be inside or outside.
+  if folder.encloses(name) or name is :mounted(..) | :separate_link { return true }
+
+  // With no hard link to be held by, it counts whatever its name is.
+  if @held.links == 1 { return true }
+
+  // Any other name is doubtful, and would make it count. So that has to be steady, and first gets
+  // time to clear up, which a deleted name never does.
+  (@has_lasted or name is :deleted(_)) and is_steady(@path(), file, target)
+}
+
 // A link's file and its name are read apart, so in a busy process the name may be another file's.
 // That can't be so if the link keeps its file, and never resolves to any other name.
 fn is_steady(link: Path, file: FileId, target: Str?) -> Bool {
-  for _ in 0..steady_looks {
+  for _ in 0..reads_until_steady {
     if identify(link) != file { return false }
     resolved = io.real_path(link) catch _ { continue }
     if target != resolved { return false }

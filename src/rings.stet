@@ -2,7 +2,7 @@
 // known only by the name that the ring's `fdinfo` gives it.
 part of inspection
 
-const ring_reads = 100  // A ring that's at work is locked most of the time.
+const max_reads_of_locked_ring = 100  // A ring that's at work is locked most of the time.
 const unknown_inode = 0
 
 // Checks a descriptor that's no kind of file, as a ring, an epoll or an eventfd is.
@@ -26,7 +26,7 @@ fn Search.check_anonymous(edit self, thread: Pid, number: Int, own: FileId) {
 // Returns none if the descriptor isn't a ring.
 fn registered_names(thread: Pid, number: Int, own: FileId) -> List<Text>? {
   link = Link.descriptor(number).path_for(thread).any_links()
-  for attempt in 0..ring_reads {
+  for attempt in 0..max_reads_of_locked_ring {
     match procfs.details_of(thread, number, own) {
       :ring(names) => return names
       :other => return none
