@@ -2,7 +2,7 @@
 import ./crowds { Crowd, Document }
 import ./holds { FileId, Hold, Pid, takes_quitting }
 
-pub type Action = leave | close(FileId, path: Text) | close_under(folder: Text) | quit
+pub type Action = leave | close(FileId?, path: Text) | close_under(folder: Text) | quit
 pub data Step { application: Pid, action: Action }
 
 // What taking a step does. The claims judge the checklist by this, and the code doesn't use it.

@@ -5,7 +5,7 @@ import ./holds { FileId, Pid }
 const crowd_size = 5
 
 // What one Close step is for. An open folder is a document too.
-pub data Document { application: Pid, file: FileId, path: Text }
+pub data Document { application: Pid, file: FileId?, path: Text }
 
 pub data Crowd { application: Pid, folder: Text }
 

@@ -107,13 +107,13 @@ pub fn Folder.has_inode(self, inode: Int) -> Bool {
 
 // A path in the folder says which name is held, and finds what the scan couldn't see: a file that
 // was deleted, or that arrived afterward. Identity finds a file by any other way in.
-pub fn Folder.locate(self, file: FileId, name: Name) -> Place? {
+pub fn Folder.locate(self, file: FileId?, name: Name) -> Place? {
   // A separate link outside never counts. By any other name, a file counts just if the scan saw it,
   // or its path goes through the folder.
   claim (result is not none) == match name {
     :separate_link => false
-    :current(path) | :deleted(path) => @contents.has(file) or is_within(@path.bytes, path.bytes)
-    :mounted(..) | :unconfirmed(_) | :unknown => @contents.has(file)
+    :current(path) | :deleted(path) => @was_scanned(file) or is_within(@path.bytes, path.bytes)
+    :mounted(..) | :unconfirmed(_) | :unknown => @was_scanned(file)
   }
 
   // A name that's in the folder, or was deleted from it, is never swapped for another of the
@@ -128,13 +128,15 @@ pub fn Folder.locate(self, file: FileId, name: Name) -> Place? {
     return :deleted_from(below)
   }
 
-  scanned = try @contents.get(file)
+  scanned = try @contents.get(try file)
   match name {
     :mounted(other, inside) => :also_named(inside, other)
     :current(other) => :also_named(scanned, other)
     else => :at(scanned)
   }
 }
+
+spec fn Folder.was_scanned(self, file: FileId?) -> Bool { file is some(id) and @contents.has(id) }
 
 // The folder's last name has to end where one of the path's does, so /shop-old isn't within /shop.
 spec fn is_within(folder: [u8], path: [u8]) -> Bool {

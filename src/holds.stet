@@ -40,7 +40,7 @@ pub data Hold {
   application: Pid,  // The main process of the application that owns the holder.
   process: Pid,
   kind: Kind,
-  file: FileId,
+  file: FileId?,  // None for a deleted file that's known only by its name, as in a ring.
   place: Place,
   // The place is one of the file's names, but maybe not the one that's held.
   is_guess: Bool = false,
@@ -74,7 +74,7 @@ spec fn is_settled_as(hold: Hold, settled: Hold) -> Bool {
     }
 }
 
-fn settle(hold: Hold, known: Map<(Pid, FileId), Text>) -> Hold {
+fn settle(hold: Hold, known: Map<(Pid, FileId?), Text>) -> Hold {
   if not hold.is_guess { return hold }
   path = known.get((hold.application, hold.file)) else return hold
   Hold { ..hold, place: hold.place.renamed(path), is_guess: false }

@@ -10,7 +10,7 @@ import ./holds { FileId, Kind, Pid, Place, takes_quitting }
 import ./procfs
 import ./scripts
 
-pub data Sighting { kind: Kind, file: FileId, place: Place, is_guess: Bool }
+pub data Sighting { kind: Kind, file: FileId?, place: Place, is_guess: Bool }
 
 // If there's a failure, the process may hold more than was sighted.
 pub data Inspection { sightings: List<Sighting>, failure: io.Error? }
@@ -77,22 +77,21 @@ pub fn inspect(process: Pid, folder: Folder) -> Inspection {
   Inspection { sightings: search.found(), failure: none }
 }
 
-// Nothing ties a deleted name to its file. A ring gives only the name, and in a busy process it may
-// have been paired with each file that had its number. It mustn't get a step for each.
-fn Search.found(self) -> List<Sighting> {
-  identified = @sightings.keys().filter(sighting => sighting.file.inode != unknown_inode)
-  files = Map.of(identified, sighting => (sighting.place, sighting.file))
-  merged = @sightings.map(sighting => {
-    is_loose =
-      sighting.place is :deleted_from(_) and (@is_busy or sighting.file.inode == unknown_inode)
-    if is_loose and files.get(sighting.place) is some(file) {
-      Sighting { ..sighting, file }
+fn Search.found(self) -> List<Sighting> { one_file_per_loose_name(@sightings.keys(), @is_busy) }
+
+// A deleted name is loose if nothing ties it to its file: a ring gives only the name, and in a busy
+// process it may have been paired with each file that had its number. It should have one step, so
+// it stands for the last file that was sighted by that name, if any was.
+fn one_file_per_loose_name(sightings: [Sighting], is_busy: Bool) -> List<Sighting> {
+  last_files = Map.of_pairs(sightings.filter_map(sighting => (sighting.place, try sighting.file)))
+  Set.of(sightings.map(sighting => {
+    is_loose = sighting.place is :deleted_from(_) and (is_busy or sighting.file is none)
+    if is_loose {
+      Sighting { ..sighting, file: last_files.get(sighting.place) }
     } else {
       sighting
     }
-  })
-
-  Set.of(merged).keys()
+  })).keys()
 }
 
 spec fn were_threads_checked(process: Pid) -> Bool {
@@ -481,7 +480,7 @@ fn Search.is_hard_link(edit self, thread: Pid, file: FileId, path: Str) -> Bool 
   not @mount_points.has(path) and not @mount_points.has(inside)
 }
 
-fn Search.examine(edit self, kind: Kind, file: FileId, name: Name) {
+fn Search.examine(edit self, kind: Kind, file: FileId?, name: Name) {
   // A file that has a name in the folder is never passed over in silence.
   claim if succeeds and @folder.encloses(name) {
     any sighting in @sightings { sighting.kind == kind and sighting.file == file }
@@ -497,7 +496,7 @@ fn Search.examine(edit self, kind: Kind, file: FileId, name: Name) {
     return
   }
 
-  if not @folder.encloses(name) { check_still_inside(@folder, file) }
+  if file is some(id) and not @folder.encloses(name) { check_still_inside(@folder, id) }
   is_guess = match name {
     :mounted(..) => false
     :current(_) => not @folder.encloses(name)

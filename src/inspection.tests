@@ -173,7 +173,7 @@ test "a mapped file keeps its identity when it's deleted, whichever subvolume it
   io.remove(system.any_path(path))
   io.remove(system.any_path("{parent}/gone"))
   io.save("/proc/10/maps", io.read_text("/proc/10/maps").replace(path, "{path} (deleted)"))
-  expect inspect_shop(10).sightings.map(sighting => sighting.file) == [file]
+  expect inspect_shop(10).sightings.map(sighting => sighting.file) == [some(file)]
 }
 
 test "a deleted file that's both open and mapped has one step, beside a subvolume"
@@ -218,4 +218,17 @@ test "a ring that's mapped, but has no descriptor, is a failure" {
   io.save("/proc/10/maps", "0-1 rw-s 0 00:13 8 anon_inode:[io_uring]\n")
   inspection = inspect_shop(10)
   expect inspection.failure?.reason == :other and inspection.sightings.is_empty()
+}
+
+test "a loose name stands for the last file that was sighted by it, and any other keeps its own" {
+  (first, second) = (FileId { device: 1, inode: 1 }, FileId { device: 1, inode: 2 })
+  in_ring = Sighting { kind: :open_file, file: none, place: :deleted_from("log"), is_guess: false }
+  by_first = Sighting { ..in_ring, file: first }
+  by_second = Sighting { ..in_ring, file: second }
+  expect one_file_per_loose_name([in_ring], each(false, true)) == [in_ring]
+  expect one_file_per_loose_name([in_ring, by_first, by_second], false) == [by_second, by_first]
+  expect one_file_per_loose_name([in_ring, by_first, by_second], true) == [by_second]
+
+  present = [by_first, by_second].map(sighting => Sighting { ..sighting, place: :at("log") })
+  expect one_file_per_loose_name(present, true) == present
 }

@@ -3,7 +3,6 @@
 part of inspection
 
 const max_reads_of_locked_ring = 100  // A ring that's at work is locked most of the time.
-const unknown_inode = 0
 
 // Checks a descriptor that's no kind of file, as a ring, an epoll or an eventfd is.
 fn Search.check_anonymous(edit self, thread: Pid, number: Int, own: FileId) {
@@ -50,13 +49,14 @@ fn Search.check_registered(edit self, thread: Pid, name: Str) {
   }
 
   former = procfs.former_path(name) else fail untold(name)
-  if @folder.device_for(:deleted(former)) is some(device) {
-    return @examine(:open_file, FileId { device, inode: unknown_inode }, :deleted(former))
+
+  // A name that was deleted outside may have been a hard link of one of the folder's files.
+  is_outside = not @folder.encloses(:deleted(former))
+  if is_outside and @folder.shares_device_with(folder_above(thread, former)) {
+    @deleted_in_rings.add(name)
   }
 
-  // It may have been a hard link of one of the folder's files.
-  if @folder.shares_device_with(folder_above(thread, former)) { @deleted_in_rings.add(name) }
-  @has_ruled_out_by_path = true
+  @examine(:open_file, none, :deleted(former))
 }
 
 // Only the path says which file is meant, so it's the first that it leads to.
