@@ -1,5 +1,5 @@
 // Finds what one process holds in a folder.
-part rings
+part findings, lookups, rings
 
 import file_details
 import io
@@ -42,14 +42,10 @@ data Attempt {
   has_lasted: Bool,  // Enough attempts have failed that a doubt isn't likely to clear up.
 }
 
-type Search {
-  folder: read Folder,
-  sightings: Set<Sighting> = Set(),
-  // Threads usually share their links, so each target is examined once.
-  examined: Set<(Kind, FileId, Text)> = Set(),
+type Inspector {
+  findings: Findings,
   // The targets that take a run of readlink, which is too slow to repeat for each thread.
   unresolved: Map<(Link, FileId), Text> = Map(),
-  mount_points: Set<Text> = Set(),            // Read when they're first needed.
   numbers: Set<Int> = Set(),                  // Of each descriptor that has been listed.
   caught: Set<Link> = Set(),                  // These have led to a file, at least once.
   switches: Map<Pid, Int?> = Map(),           // Each thread's, before any was checked.
@@ -58,40 +54,22 @@ type Search {
   deleted_in_rings: Set<Text> = Set(),        // Names outside the folder, on its file systems.
   is_busy: Bool = false,
   has_checked_memory: Bool = false,
-  has_ruled_out_by_path: Bool = false,
 }
 
 pub fn inspect(process: Pid, folder: Folder) -> Inspection {
   // Unless it reports a failure, the process's threads were listed, and none was skipped.
   claim if result.failure is none { were_threads_checked(process) }
 
-  var search = Search { folder }
+  var inspector = Inspector { findings: Findings { folder } }
   {
-    search.check_process(process)
-    search.check_rings_told(process)
-    search.check_unmoved()
+    inspector.check_process(process)
+    inspector.check_rings_told(process)
+    inspector.findings.check_unmoved()
   } catch e {
-    return Inspection { sightings: search.found(), failure: e }
+    return Inspection { sightings: inspector.findings.all(inspector.is_busy), failure: e }
   }
 
-  Inspection { sightings: search.found(), failure: none }
-}
-
-fn Search.found(self) -> List<Sighting> { one_file_per_loose_name(@sightings.keys(), @is_busy) }
-
-// A deleted name is loose if nothing ties it to its file: a ring gives only the name, and in a busy
-// process it may have been paired with each file that had its number. It should have one step, so
-// it stands for the last file that was sighted by that name, if any was.
-fn one_file_per_loose_name(sightings: [Sighting], is_busy: Bool) -> List<Sighting> {
-  last_files = Map.of_pairs(sightings.filter_map(sighting => (sighting.place, try sighting.file)))
-  Set.of(sightings.map(sighting => {
-    is_loose = sighting.place is :deleted_from(_) and (is_busy or sighting.file is none)
-    if is_loose {
-      Sighting { ..sighting, file: last_files.get(sighting.place) }
-    } else {
-      sighting
-    }
-  })).keys()
+  Inspection { sightings: inspector.findings.all(inspector.is_busy), failure: none }
 }
 
 spec fn were_threads_checked(process: Pid) -> Bool {
@@ -101,21 +79,12 @@ spec fn were_threads_checked(process: Pid) -> Bool {
 }
 
 spec fn was_checked_or_gone(thread: Pid) -> Bool {
-  Search.check_thread(_, thread) returned _ or is_running(thread) returned false
-}
-
-// A deleted file or a separate link is ruled out by its path, so a hold would be missed if the
-// folder had been renamed since its scan, even for a moment.
-fn Search.check_unmoved(self) {
-  path = system.any_path(@folder.path)
-  now = file_details.metadata(path, true) else fail io.error(path, :changed)
-  may_have_missed_one = @has_ruled_out_by_path and now.changed != @folder.changed
-  if folders.id_of(now) != @folder.id or may_have_missed_one { fail io.error(path, :changed) }
+  Inspector.check_thread(_, thread) returned _ or is_running(thread) returned false
 }
 
 // A thread can have a working folder and descriptors of its own, and can outlive the main thread,
 // so each one is checked.
-fn Search.check_process(edit self, process: Pid) {
+fn Inspector.check_process(edit self, process: Pid) {
   claim if succeeds { were_threads_checked(process) }
 
   var has_checked_a_thread = false
@@ -144,7 +113,7 @@ fn Search.check_process(edit self, process: Pid) {
 }
 
 // Whether the thread has run since the process's check began.
-fn Search.has_run(self, thread: Pid) -> Bool {
+fn Inspector.has_run(self, thread: Pid) -> Bool {
   not (@switches.get(thread) is some(some(earlier)) and procfs.switches_of(thread) == earlier)
 }
 
@@ -155,12 +124,12 @@ fn check_zombie(process: Pid) {
 // A thread that ran during the check may have moved a hold out of its way, as a shell does around
 // each redirected command. /proc has no snapshot, so the busy threads take turns to be checked
 // again, until it's very unlikely that a hold dodged every time.
-fn Search.recheck(edit self, process: Pid, take threads: List<Pid>) {
+fn Inspector.recheck(edit self, process: Pid, take threads: List<Pid>) {
   @is_busy = true
   var clear_count = 0
   for turn in 0..max_rechecks_tried {
     // No further hold could change a step to quit.
-    if @sightings.any(sighting => takes_quitting(sighting.kind)) { return }
+    if @findings.sightings.any(sighting => takes_quitting(sighting.kind)) { return }
     if threads.is_empty() { threads = procfs.threads_of(process).filter(is_running) }
     if threads.is_empty() { return check_zombie(process) }
 
@@ -178,7 +147,7 @@ fn Search.recheck(edit self, process: Pid, take threads: List<Pid>) {
 }
 
 // Returns false if it lists a descriptor that has always been closed before it could be followed.
-fn Search.recheck_thread(edit self, thread: Pid) -> Bool {
+fn Inspector.recheck_thread(edit self, thread: Pid) -> Bool {
   @has_checked_memory = false
   listed = Set.of(@check_thread(thread))
   for number in @numbers.difference(listed) { @check_link(thread, :descriptor(number)) }
@@ -196,10 +165,10 @@ fn is_running(thread: Pid) -> Bool {
 
 // Goes on past a link that can't be followed, so that the checklist has all that can be found, and
 // fails at the end. Returns the descriptors that were listed.
-fn Search.check_thread(edit self, thread: Pid) -> List<Int> {
+fn Inspector.check_thread(edit self, thread: Pid) -> List<Int> {
   claim if succeeds { were_links_followed(thread) }
-  claim if succeeds and not old @has_checked_memory { Search.check_memory(_, thread) returned _ }
-  claim if succeeds and not old @has_checked_memory { Search.check_script(_, thread) returned _ }
+  claim if succeeds and not old @has_checked_memory { Inspector.check_memory(_, thread) returned _ }
+  claim if succeeds and not old @has_checked_memory { Inspector.check_script(_, thread) returned _ }
 
   var failures = List<io.Error>()
   is_first = not @has_checked_memory  // Threads share their memory, and so their arguments too.
@@ -228,7 +197,7 @@ fn Search.check_thread(edit self, thread: Pid) -> List<Int> {
   descriptors
 }
 
-fn Search.check_script(edit self, thread: Pid) {
+fn Inspector.check_script(edit self, thread: Pid) {
   path = scripts.path_of(thread) else return
 
   // An argument that's too long to be a path is code, as after `-c`.
@@ -243,7 +212,7 @@ fn Search.check_script(edit self, thread: Pid) {
 }
 
 // A thread with its own descriptors can have the same file under the same number by another name.
-fn Search.verify_unresolved(edit self, thread: Pid) {
+fn Inspector.verify_unresolved(edit self, thread: Pid) {
   if @unresolved.is_empty() { return }
   links = @unresolved.keys().map(((link, _)) => link.path_for(thread).any_links())
   if not procfs.have_targets(links, @unresolved.values()) { @unresolved.clear() }
@@ -259,12 +228,12 @@ spec fn were_links_followed(thread: Pid) -> Bool {
 }
 
 spec fn was_followed(thread: Pid, link: Link) -> Bool {
-  Search.follow_link(_, thread, link, _) returned _
+  Inspector.follow_link(_, thread, link, _) returned _
 }
 
 // A look at a link takes several system calls, and fails, even with `denied`, if the descriptor is
 // closed or reopened between them. So only a failure or a doubt that lasts is believed.
-fn Search.check_link(edit self, thread: Pid, link: Link) {
+fn Inspector.check_link(edit self, thread: Pid, link: Link) {
   claim if succeeds { was_followed(thread, link) }
 
   for attempt in 1..=max_attempts_at_busy_link {
@@ -280,10 +249,10 @@ fn Search.check_link(edit self, thread: Pid, link: Link) {
 }
 
 // The kernel follows these links to the file itself, even one that has no name left.
-fn Search.follow_link(edit self, thread: Pid, link: Link, has_lasted: Bool) {
+fn Inspector.follow_link(edit self, thread: Pid, link: Link, has_lasted: Bool) {
   path = link.path_for(thread).any_links()
-  held = file_details.metadata(path, true) else return check_let_go(@folder, thread, link)
-  if @folder.shares_device_with(folders.id_of(held)) {
+  held = file_details.metadata(path, true) else return check_let_go(@findings.folder, thread, link)
+  if @findings.folder.shares_device_with(folders.id_of(held)) {
     @name_link(Attempt { thread, link, held, has_lasted })
   }
 
@@ -295,21 +264,24 @@ fn Search.follow_link(edit self, thread: Pid, link: Link, has_lasted: Bool) {
 }
 
 // Finds the name by which a link's file is held. Fails, for another attempt, if it isn't believed.
-fn Search.name_link(edit self, attempt: Attempt) {
+fn Inspector.name_link(edit self, attempt: Attempt) {
   Attempt { thread, link, held, .. } = attempt
   file = folders.id_of(held)
   kind = link.kind_for(thread)
   target = (@unresolved.get((link, file)) else procfs.target_of(attempt.path())) catch e {
-    if not attempt.believes(@folder, :unknown, none) { fail e }
-    return @examine(kind, file, :unknown)
+    if not attempt.believes(@findings.folder, :unknown, none) { fail e }
+    return @findings.examine(kind, file, :unknown)
   }
 
   lookup = look_up(target)
-  if not @examined.has((kind, file, target)) {
-    name = @trace(thread, file, name_of(file, target, lookup))
-    if not attempt.believes(@folder, name, target) { fail io.error(attempt.path(), :changed) }
-    @examine(kind, file, name)
-    @examined.add((kind, file, target))
+  if not @findings.examined.has((kind, file, target)) {
+    name = @findings.trace(thread, file, name_of(file, target, lookup))
+    if not attempt.believes(@findings.folder, name, target) {
+      fail io.error(attempt.path(), :changed)
+    }
+
+    @findings.examine(kind, file, name)
+    @findings.examined.add((kind, file, target))
   }
 
   if lookup is not :found(_) { @unresolved[(link, file)] = target }
@@ -384,28 +356,29 @@ fn is_writable(link: Path) -> Bool {
 }
 
 // A file is mapped in several parts, and is a library if any of them is code.
-fn Search.check_memory(edit self, thread: Pid) {
+fn Inspector.check_memory(edit self, thread: Pid) {
   mappings = procfs.mappings_of(thread).filter(mapping => mapping.file.inode != 0)
   @mapped_rings.extend(mappings.filter(mapping => mapping.is_ring).map(ring => ring.file.inode))
   is_in_container = has_own_root(thread)
   var failures = List<io.Error>()
-  files = mappings.group_by(mapping => (mapping.file, mapping.path_given(@folder.path)))
+  files = mappings.group_by(mapping => (mapping.file, mapping.path_given(@findings.folder.path)))
   for (mapped, listed), parts in files {
     path = spelling_of(mapped, listed)
     lookup = look_up(path)
-    file = identify_mapped(mapped, lookup, @folder.device_for(name_of(mapped, path, lookup)))
-    if @examined.has((:executable, file, path)) { continue }
+    file =
+      identify_mapped(mapped, lookup, @findings.folder.device_for(name_of(mapped, path, lookup)))
+    if @findings.examined.has((:executable, file, path)) { continue }
     kind: Kind = if parts.any(part => part.is_executable) { :library } else { :mapped_data }
-    name = @trace(thread, file, name_of(file, path, lookup))
+    name = @findings.trace(thread, file, name_of(file, path, lookup))
 
     // A container's own file can have any path, even one that's in the folder here.
-    is_foreign = is_in_container and not @folder.shares_device_with(file)
+    is_foreign = is_in_container and not @findings.folder.shares_device_with(file)
     if not (is_foreign and name is :unconfirmed(_)) {
-      @examine(kind, file, name) catch e { failures.push(e) }
+      @findings.examine(kind, file, name) catch e { failures.push(e) }
     }
 
     is_unconfirmed = not path.is_empty() and lookup != :found(file)
-    if is_unconfirmed and may_be_hidden_in(@folder, file, name) {
+    if is_unconfirmed and may_be_hidden_in(@findings.folder, file, name) {
       failures.push(io.Error {
         path: "{path} (a mapped file that may be in the folder)",
         reason: :other,
@@ -443,106 +416,10 @@ fn may_be_hidden_in(folder: Folder, mapped: FileId, name: Name) -> Bool {
     and folder.locate(mapped, name) is none
 }
 
-// One of the folder's files can have a path outside by a bind mount or by a hard link. In doubt,
-// the name is left as it is.
-fn Search.trace(edit self, thread: Pid, file: FileId, take name: Name) -> Name {
-  // No path that goes through the folder is set aside, nor any name that's deleted or unconfirmed.
-  claim if result is :separate_link and old name is not :separate_link {
-    old name is :current(_) and not @folder.encloses(old name)
-  }
-
-  :current(path) | :unconfirmed(path) = name else return name
-  if @folder.encloses(name) or not @folder.has(file) { return name }
-  (above, some(last)) = path.cut_last('/') else return name
-
-  // A way into the folder from either root is enough, so a path that leads elsewhere isn't the end.
-  for root in procfs.roots_for(thread) {
-    match look_up("{root}{above}/") {
-      :found(parent) => if @folder.path_in(parent, last) is some(inside) {
-        is_there = not last.is_empty() and look_up("{root}{path}") == :found(file)
-        return if is_there { :mounted(path, inside) } else { name }
-      }
-      :missing => if root.is_empty() { return name }
-      :failed => return name
-    }
-  }
-
-  is_separate = name is :current(_) and (@is_hard_link(thread, file, path) catch _ { false })
-  if is_separate { :separate_link } else { name }
-}
-
-// Whether the path is a further name of the file, and not the file itself mounted in or out.
-fn Search.is_hard_link(edit self, thread: Pid, file: FileId, path: Str) -> Bool {
-  own = file_details.metadata(system.any_path(path), false) else return false
-  if folders.id_of(own) != file or own.kind is :folder or own.links < 2 { return false }
-  if @mount_points.is_empty() { @mount_points = procfs.mount_points_with(thread) }
-  inside = @folder.scanned_path(file) else panic("only the folder's files are traced")
-  not @mount_points.has(path) and not @mount_points.has(inside)
-}
-
-fn Search.examine(edit self, kind: Kind, file: FileId?, name: Name) {
-  // A file that has a name in the folder is never passed over in silence.
-  claim if succeeds and @folder.encloses(name) {
-    any sighting in @sightings { sighting.kind == kind and sighting.file == file }
-  }
-
-  place = @folder.locate(file, name) else {
-    // A rename can hide a file from the scan, and then outdate its name too.
-    if name is :unconfirmed(path) and @folder.encloses(name) {
-      fail io.error(system.any_path(path), :changed)
-    }
-
-    if name is :deleted(_) | :separate_link { @has_ruled_out_by_path = true }
-    return
-  }
-
-  if file is some(id) and not @folder.encloses(name) { check_still_inside(@folder, id) }
-  is_guess = match name {
-    :mounted(..) => false
-    :current(_) => not @folder.encloses(name)
-    // There's no telling a line break in a deleted mapping's name from a \012.
-    :deleted(_) =>
-      not @folder.encloses(name) or (kind is :mapped_data | :library and place.path().has('\n'))
-    else => true
-  }
-
-  @sightings.add(Sighting { kind, file, place, is_guess })
-}
-
-// Since the scan, a file may have been moved out, or deleted and its inode given to another. It may
-// also just have been renamed, so if it's gone from its place there's no telling.
-fn check_still_inside(folder: Folder, file: FileId) {
-  path = folder.scanned_path(file) else panic("a file that's named outside was found by the scan")
-  lookup = look_up(path)
-  is_gone = lookup is not :failed and lookup != :found(file)
-  if is_gone and look_up(folder.path) == :found(folder.id) {
-    fail io.error(system.any_path(path), :changed)
-  }
-}
-
-fn identify(path: Path) -> FileId? { folders.id_of(try file_details.metadata(path, true)) }
-
-// What a path leads to for this program. The kernel gives a file's path as its holder sees it, and
-// if the holder is in a container, that path may mean another file here.
-type Lookup = found(FileId) | missing | failed
-
-fn look_up(path: Str) -> Lookup {
-  found = identify(system.any_path(path)) catch _ { return :failed }
-  if found is some(file) { :found(file) } else { :missing }
-}
-
 // On Btrfs and overlayfs, a mapping's device isn't the one in its file's metadata. Only root may
 // follow the links in map_files, so the path is believed if it leads to the same inode.
 // Failing that, a file that counts by its name gets its folder's device, as its descriptors have.
 fn identify_mapped(mapped: FileId, lookup: Lookup, device: Int?) -> FileId {
   if lookup is :found(file) and file.inode == mapped.inode { return file }
   FileId { ..mapped, device: device else mapped.device }
-}
-
-fn name_of(file: FileId, path: Str, lookup: Lookup) -> Name {
-  if lookup == :found(file) { return :current(path) }  // A real name can end in " (deleted)" too.
-  if procfs.former_path(path) is some(former) { return :deleted(former) }
-
-  // A path that can't be checked is believed, since missing a hold is the worse mistake.
-  if lookup is :failed { :current(path) } else { :unconfirmed(path) }
 }

@@ -5,7 +5,7 @@ part of inspection
 const max_reads_of_locked_ring = 100  // A ring that's at work is locked most of the time.
 
 // Checks a descriptor that's no kind of file, as a ring, an epoll or an eventfd is.
-fn Search.check_anonymous(edit self, thread: Pid, number: Int, own: FileId) {
+fn Inspector.check_anonymous(edit self, thread: Pid, number: Int, own: FileId) {
   // Threads usually share their descriptors, so a ring is only read again if the process is busy.
   if @is_ring.get((number, own)) is some(is_ring) and not (is_ring and @is_busy) { return }
 
@@ -36,27 +36,34 @@ fn registered_names(thread: Pid, number: Int, own: FileId) -> List<Text>? {
   fail untold(link.display())
 }
 
-fn Search.check_registered(edit self, thread: Pid, name: Str) {
+fn Inspector.check_registered(edit self, thread: Pid, name: Str) {
   if procfs.is_pathless(name) { return }
   if not name.starts_with("/") { fail untold(name) }  // Older kernels only give the last name.
   if identify_for(thread, name) is some(file) {
     lookup = look_up(name)
 
     // In a container, there's no telling which of two files with one path is meant.
-    if lookup is :found(ours) and @folder.has(ours) and not @folder.has(file) { fail untold(name) }
-    if not @folder.shares_device_with(file) { return }
-    return @examine(:open_file, file, @trace(thread, file, name_of(file, name, lookup)))
+    if lookup is :found(ours) and @findings.folder.has(ours) and not @findings.folder.has(file) {
+      fail untold(name)
+    }
+
+    if not @findings.folder.shares_device_with(file) { return }
+    return @findings.examine(
+      :open_file,
+      file,
+      @findings.trace(thread, file, name_of(file, name, lookup)),
+    )
   }
 
   former = procfs.former_path(name) else fail untold(name)
 
   // A name that was deleted outside may have been a hard link of one of the folder's files.
-  is_outside = not @folder.encloses(:deleted(former))
-  if is_outside and @folder.shares_device_with(folder_above(thread, former)) {
+  is_outside = not @findings.folder.encloses(:deleted(former))
+  if is_outside and @findings.folder.shares_device_with(folder_above(thread, former)) {
     @deleted_in_rings.add(name)
   }
 
-  @examine(:open_file, none, :deleted(former))
+  @findings.examine(:open_file, none, :deleted(former))
 }
 
 // Only the path says which file is meant, so it's the first that it leads to.
@@ -80,9 +87,9 @@ fn folder_above(thread: Pid, path: Str) -> FileId {
 }
 
 // These doubts wait for the end of the inspection, since any descriptor may settle them.
-fn Search.check_rings_told(self, process: Pid) {
+fn Inspector.check_rings_told(self, process: Pid) {
   for name in @deleted_in_rings {
-    if not @examined.any(((_, _, target)) => target == name) { fail untold(name) }
+    if not @findings.examined.any(((_, _, target)) => target == name) { fail untold(name) }
   }
 
   // A ring that's still mapped keeps its files, even with no descriptor to list them by.
