@@ -96,10 +96,6 @@ fn Findings.check_unmoved(self) {
   if folders.id_of(now) != @folder.id or may_have_missed_one { fail io.error(path, :changed) }
 }
 
-fn Findings.all(self, is_busy: Bool) -> List<Sighting> {
-  one_file_per_loose_name(@sightings.keys(), is_busy)
-}
-
 // A deleted name is loose if nothing ties it to its file: a ring gives only the name, and in a busy
 // process it may have been paired with each file that had its number. It should have one step, so
 // it stands for the last file that was sighted by that name, if any was.

@@ -1,5 +1,5 @@
 // Finds what one process holds in a folder.
-part findings, lookups, rings
+part findings, lookups, rechecks, rings
 
 import file_details
 import io
@@ -24,11 +24,6 @@ const max_attempts_at_busy_link = 200
 // A doubtful name is believed if its link keeps that name and file for this many further reads.
 const reads_until_steady = 20
 
-// A busy process needs this many rechecks that follow every descriptor, since one misses a shell's
-// moving descriptor about half the time. If they take more tries than the limit, it's given up on.
-const clear_rechecks_needed = 32
-const max_rechecks_tried = 320
-
 const owner_may_write = 0o200
 
 // One of the links that /proc has for each thread, or a path through one of them.
@@ -44,15 +39,10 @@ data Attempt {
 
 type Inspector {
   findings: Findings,
+  activity: Activity = Activity {},
+  rings: Rings = Rings {},
   // The targets that take a run of readlink, which is too slow to repeat for each thread.
   unresolved: Map<(Link, FileId), Text> = Map(),
-  numbers: Set<Int> = Set(),                  // Of each descriptor that has been listed.
-  caught: Set<Link> = Set(),                  // These have led to a file, at least once.
-  switches: Map<Pid, Int?> = Map(),           // Each thread's, before any was checked.
-  is_ring: Map<(Int, FileId), Bool> = Map(),  // For each descriptor that's no kind of file.
-  mapped_rings: Set<Int> = Set(),             // By inode.
-  deleted_in_rings: Set<Text> = Set(),        // Names outside the folder, on its file systems.
-  is_busy: Bool = false,
   has_checked_memory: Bool = false,
 }
 
@@ -63,13 +53,17 @@ pub fn inspect(process: Pid, folder: Folder) -> Inspection {
   var inspector = Inspector { findings: Findings { folder } }
   {
     inspector.check_process(process)
-    inspector.check_rings_told(process)
+    inspector.rings.check_told(process, inspector.findings)
     inspector.findings.check_unmoved()
   } catch e {
-    return Inspection { sightings: inspector.findings.all(inspector.is_busy), failure: e }
+    return Inspection { sightings: inspector.sightings(), failure: e }
   }
 
-  Inspection { sightings: inspector.findings.all(inspector.is_busy), failure: none }
+  Inspection { sightings: inspector.sightings(), failure: none }
+}
+
+fn Inspector.sightings(self) -> List<Sighting> {
+  one_file_per_loose_name(@findings.sightings.keys(), @activity.is_busy)
 }
 
 spec fn were_threads_checked(process: Pid) -> Bool {
@@ -89,7 +83,7 @@ fn Inspector.check_process(edit self, process: Pid) {
 
   var has_checked_a_thread = false
   threads = procfs.threads_of(process)
-  @switches = Map.of(threads, thread => (thread, procfs.switches_of(thread) catch _ { none }))
+  @activity.start_watching(threads)
   for at, thread in threads {
     invariant every done in threads[..at] { was_checked_or_gone(done) }
 
@@ -104,54 +98,11 @@ fn Inspector.check_process(edit self, process: Pid) {
   }
 
   if not has_checked_a_thread { return check_zombie(process) }
-  busy = procfs.threads_of(process).filter(thread => @has_run(thread) catch _ { true })
-  if busy.is_empty() { return }
-
-  // This program is always busy, and each of its looks has a descriptor that the next can't find.
-  // In doubt it's another, since a hold could be missed without the rechecks.
-  if not (procfs.is_this_program(process) catch _ { false }) { @recheck(process, busy) }
-}
-
-// Whether the thread has run since the process's check began.
-fn Inspector.has_run(self, thread: Pid) -> Bool {
-  not (@switches.get(thread) is some(some(earlier)) and procfs.switches_of(thread) == earlier)
+  @recheck_if_busy(process)
 }
 
 fn check_zombie(process: Pid) {
   if not procfs.stat_of(process).is_zombie() { fail io.error("/proc/{process}/task", :changed) }
-}
-
-// A thread that ran during the check may have moved a hold out of its way, as a shell does around
-// each redirected command. /proc has no snapshot, so the busy threads take turns to be checked
-// again, until it's very unlikely that a hold dodged every time.
-fn Inspector.recheck(edit self, process: Pid, take threads: List<Pid>) {
-  @is_busy = true
-  var clear_count = 0
-  for turn in 0..max_rechecks_tried {
-    // No further hold could change a step to quit.
-    if @findings.sightings.any(sighting => takes_quitting(sighting.kind)) { return }
-    if threads.is_empty() { threads = procfs.threads_of(process).filter(is_running) }
-    if threads.is_empty() { return check_zombie(process) }
-
-    thread = threads[turn % threads.size]
-    is_clear = @recheck_thread(thread) catch e {
-      if is_running(thread) { fail e }
-      false
-    }
-
-    if not is_running(thread) { threads.retain(is_running) } else if is_clear { clear_count += 1 }
-    if clear_count == clear_rechecks_needed { return }
-  }
-
-  fail io.error("/proc/{process}/fd", :changed)
-}
-
-// Returns false if it lists a descriptor that has always been closed before it could be followed.
-fn Inspector.recheck_thread(edit self, thread: Pid) -> Bool {
-  @has_checked_memory = false
-  listed = Set.of(@check_thread(thread))
-  for number in @numbers.difference(listed) { @check_link(thread, :descriptor(number)) }
-  listed.all(number => @caught.has(:descriptor(number)))
 }
 
 fn is_running(thread: Pid) -> Bool {
@@ -184,7 +135,7 @@ fn Inspector.check_thread(edit self, thread: Pid) -> List<Int> {
   }
 
   descriptors = procfs.descriptors_of(thread)
-  @numbers.extend(descriptors)
+  @activity.listed.extend(descriptors)
   for at, descriptor in descriptors {
     invariant if failures.is_empty() {
       every done in descriptors[..at] { was_followed(thread, :descriptor(done)) }
@@ -240,7 +191,7 @@ fn Inspector.check_link(edit self, thread: Pid, link: Link) {
     has_lasted = attempt >= attempts_until_lasting
     @follow_link(thread, link, has_lasted) catch e {
       if attempt == max_attempts_at_busy_link { fail e }
-      if has_lasted and not (@has_run(thread) catch _ { false }) { fail e }
+      if has_lasted and not (@activity.has_run(thread) catch _ { false }) { fail e }
       continue
     }
 
@@ -257,10 +208,10 @@ fn Inspector.follow_link(edit self, thread: Pid, link: Link, has_lasted: Bool) {
   }
 
   if link is :descriptor(number) and held.kind is :unknown {
-    @check_anonymous(thread, number, folders.id_of(held))
+    @rings.check_anonymous(edit @findings, thread, number, folders.id_of(held), @activity.is_busy)
   }
 
-  @caught.add(link)
+  @activity.caught.add(link)
 }
 
 // Finds the name by which a link's file is held. Fails, for another attempt, if it isn't believed.
@@ -358,7 +309,7 @@ fn is_writable(link: Path) -> Bool {
 // A file is mapped in several parts, and is a library if any of them is code.
 fn Inspector.check_memory(edit self, thread: Pid) {
   mappings = procfs.mappings_of(thread).filter(mapping => mapping.file.inode != 0)
-  @mapped_rings.extend(mappings.filter(mapping => mapping.is_ring).map(ring => ring.file.inode))
+  @rings.note_mapped(mappings)
   is_in_container = has_own_root(thread)
   var failures = List<io.Error>()
   files = mappings.group_by(mapping => (mapping.file, mapping.path_given(@findings.folder.path)))
