@@ -1,4 +1,6 @@
-// Finds what one process holds in a folder.
+// Finds what one process holds in a folder. This file walks the process's threads. The parts links,
+// mappings and rings each read one way of holding a file, and pass what they find to findings,
+// which decides what counts. If the process was busy meanwhile, rechecks goes over it again.
 part findings, links, lookups, mappings, rechecks, rings
 
 import file_details
@@ -15,14 +17,18 @@ pub data Sighting { kind: Kind, file: FileId?, place: Place, is_guess: Bool }
 // If there's a failure, the process may hold more than was sighted.
 pub data Inspection { sightings: List<Sighting>, failure: io.Error? }
 
+// The state of one inspection.
 type Inspector {
   findings: Findings,
   activity: Activity = Activity {},
   rings: Rings = Rings {},
-  // The targets that take a run of readlink, which is too slow to repeat for each thread.
+  // The links' targets that take a run of readlink, which is too slow to repeat for each thread.
   unresolved: Map<(Link, FileId), Text> = Map(),
-  has_checked_memory: Bool = false,
+  // Threads share their memory and their script, so one thread's will do for the first pass.
+  has_checked_shared: Bool = false,
 }
+
+type Pass = first | recheck
 
 pub fn inspect(process: Pid, folder: Folder) -> Inspection {
   // Unless it reports a failure, the process's threads were listed, and none was skipped.
@@ -51,7 +57,7 @@ spec fn were_threads_checked(process: Pid) -> Bool {
 }
 
 spec fn was_checked_or_gone(thread: Pid) -> Bool {
-  Inspector.check_thread(_, thread) returned _ or is_running(thread) returned false
+  Inspector.check_thread(_, thread, _) returned _ or is_running(thread) returned false
 }
 
 // A thread can have a working folder and descriptors of its own, and can outlive the main thread,
@@ -66,7 +72,7 @@ fn Inspector.check_process(edit self, process: Pid) {
     invariant every done in threads[..at] { was_checked_or_gone(done) }
 
     @verify_unresolved(thread)
-    _ = @check_thread(thread) catch e {
+    _ = @check_thread(thread, :first) catch e {
       if is_running(thread) { fail e }
       continue
     }
@@ -94,22 +100,30 @@ fn is_running(thread: Pid) -> Bool {
 
 // Goes on past a link that can't be followed, so that the checklist has all that can be found, and
 // fails at the end. Returns the descriptors that were listed.
-fn Inspector.check_thread(edit self, thread: Pid) -> List<Int> {
+fn Inspector.check_thread(edit self, thread: Pid, pass: Pass) -> List<Int> {
   claim if succeeds { were_links_followed(thread) }
-  claim if succeeds and not old @has_checked_memory { Inspector.check_memory(_, thread) returned _ }
-  claim if succeeds and not old @has_checked_memory { Inspector.check_script(_, thread) returned _ }
+  claim if succeeds and (pass is :recheck or not old @has_checked_shared) {
+    Inspector.check_memory(_, thread) returned _ and Inspector.check_script(_, thread) returned _
+  }
 
   var failures = List<io.Error>()
-  is_first = not @has_checked_memory  // Threads share their memory, and so their arguments too.
+  needs_shared = pass is :recheck or not @has_checked_shared
   @check_link(thread, :executable) catch e { failures.push(e) }
-  if is_first {
+  if needs_shared {
     @check_script(thread) catch e { failures.push(e) }
   }
 
   @check_link(thread, :root_folder) catch e { failures.push(e) }
   @check_link(thread, :working_folder) catch e { failures.push(e) }
-  if is_first {
-    @check_memory(thread) catch e { failures.push(e) }
+  if needs_shared {
+    {
+      @check_memory(thread)
+
+      // A thread that let go of its memory meanwhile may have shown only part of what's shared.
+      @has_checked_shared = identify(procfs.executable_link(thread)) is not none
+    } catch e {
+      failures.push(e)
+    }
   }
 
   descriptors = procfs.descriptors_of(thread)

@@ -1,30 +1,33 @@
 // Finds the files that a process has mapped into memory, from the list in its `maps`.
 part of inspection
 
-// A file is mapped in several parts, and is a library if any of them is code.
 fn Inspector.check_memory(edit self, thread: Pid) {
   mappings = procfs.mappings_of(thread).filter(mapping => mapping.file.inode != 0)
   @rings.note_mapped(mappings)
+  @findings.examine_mappings(thread, mappings)
+}
+
+// A file is mapped in several parts, and is a library if any of them is code.
+fn Findings.examine_mappings(edit self, thread: Pid, mappings: [procfs.Mapping]) {
   is_in_container = has_own_root(thread)
   var failures = List<io.Error>()
-  files = mappings.group_by(mapping => (mapping.file, mapping.path_given(@findings.folder.path)))
+  files = mappings.group_by(mapping => (mapping.file, mapping.path_given(@folder.path)))
   for (mapped, listed), parts in files {
     path = spelling_of(mapped, listed)
     lookup = look_up(path)
-    file =
-      identify_mapped(mapped, lookup, @findings.folder.device_for(name_of(mapped, path, lookup)))
-    if @findings.examined.has((:executable, file, path)) { continue }
+    file = identify_mapped(mapped, lookup, @folder.device_for(name_of(mapped, path, lookup)))
+    if @examined.has((:executable, file, path)) { continue }
     kind: Kind = if parts.any(part => part.is_executable) { :library } else { :mapped_data }
-    name = @findings.trace(thread, file, name_of(file, path, lookup))
+    name = @trace(thread, file, name_of(file, path, lookup))
 
     // A container's own file can have any path, even one that's in the folder here.
-    is_foreign = is_in_container and not @findings.folder.shares_device_with(file)
+    is_foreign = is_in_container and not @folder.shares_device_with(file)
     if not (is_foreign and name is :unconfirmed(_)) {
-      @findings.examine(kind, file, name) catch e { failures.push(e) }
+      @examine(kind, file, name) catch e { failures.push(e) }
     }
 
     is_unconfirmed = not path.is_empty() and lookup != :found(file)
-    if is_unconfirmed and may_be_hidden_in(@findings.folder, file, name) {
+    if is_unconfirmed and may_be_hidden_in(@folder, file, name) {
       failures.push(io.Error {
         path: "{path} (a mapped file that may be in the folder)",
         reason: :other,
@@ -33,9 +36,6 @@ fn Inspector.check_memory(edit self, thread: Pid) {
   }
 
   if failures.last() is some(failure) { fail failure }
-
-  // Threads share their memory, so once is enough, unless this one let go of it meanwhile.
-  @has_checked_memory = identify(procfs.executable_link(thread)) is not none
 }
 
 // What `maps` gives as a line break may be a \012 in the name, if only that leads to the file.

@@ -58,8 +58,7 @@ fn Inspector.recheck(edit self, process: Pid, take threads: List<Pid>) {
 
 // Returns false if it lists a descriptor that has always been closed before it could be followed.
 fn Inspector.recheck_thread(edit self, thread: Pid) -> Bool {
-  @has_checked_memory = false
-  listed = Set.of(@check_thread(thread))
+  listed = Set.of(@check_thread(thread, :recheck))
   for number in @activity.listed.difference(listed) { @check_link(thread, :descriptor(number)) }
   listed.all(number => @activity.caught.has(:descriptor(number)))
 }
