@@ -1,4 +1,6 @@
-// Has the processes found, and checks them.
+// Surveys processes that aren't known in advance: with --tree, or with no PID. looks.stet lists
+// them as they are at one moment, and surveys.stet checks each and sums up. This module repeats the
+// look until there's no new process to check, since any of them may start another meanwhile.
 import tasks
 import unix
 import ./applications { Process }

@@ -1,4 +1,6 @@
-// Inspects all the given processes, and decides whether the folder is free.
+// Checks processes, and sums up what was found as a survey, which says whether the folder is free.
+// `conduct` does that for a fixed list of PIDs. searches.stet has to find its processes as it goes,
+// so it calls `check` and `summarize` itself.
 import io
 import ./applications { Process }
 import ./folders { Folder, Unreadable }
@@ -78,12 +80,8 @@ pub fn conduct(folder: Folder, processes: [Pid]) -> Survey {
   claim (result.verdict() is :in_use)
     == any inspect(_, _) returned found { not found.sightings.is_empty() }
 
-  // Nothing that an inspection found is dropped, even if that inspection then failed.
-  claim every inspect(pid, _) returned found {
-    every sighting in found.sightings {
-      any hold in result.holds { records(hold, pid, sighting) }
-    }
-  }
+  // Nothing that an inspection found is dropped, even if it then failed, and nor is its failure.
+  claim every inspect(pid, _) returned found { result.reports(pid, found) }
 
   // No hold is made up.
   claim every hold in result.holds {
@@ -99,11 +97,7 @@ pub fn conduct(folder: Folder, processes: [Pid]) -> Survey {
     }
   }
 
-  // The gaps are just the inspections that failed, and the parts that the scan couldn't read.
-  claim every inspect(pid, _) returned found {
-    if found.failure is some(failure) { result.uninspected.has((pid, failure)) }
-  }
-
+  // The only gaps are the inspections that failed, and the parts that the scan couldn't read.
   claim every gap in result.uninspected {
     any inspect(pid, _) returned found { pid == gap.0 and found.failure == gap.1 }
   }
@@ -111,11 +105,7 @@ pub fn conduct(folder: Folder, processes: [Pid]) -> Survey {
   claim result.unreadable == folder.unreadable
 
   // The report can name each process that it mentions.
-  claim every hold in result.holds {
-    result.names.has(hold.process) and result.names.has(hold.application)
-  }
-
-  claim every gap in result.uninspected { result.names.has(gap.0) }
+  claim result.names_all()
 
   var checks = List<Check>()
   for pid in processes {
