@@ -46,7 +46,8 @@ These are the ones that neither SPEC.md nor README.md gives.
 **What counts as a hold**
 - FOLDER may be a symbolic link. Links inside it aren't followed, but mounts inside it are entered.
 - Each hold is judged on its own, by where its name is now. So a file that was moved out no longer
-  counts, and nor does a name outside unless it may be a way in, for me or from its holder's root.
+  counts. A hard link outside is only ruled out if its path leads to the file, neither name is a
+  mount point, and its parent isn't one of the folder's folders, from here or its holder's root.
 - Descriptors 1 and 2 are redirected output only if they're open for writing.
 - An interpreter's version is any digits, dots and hyphens at the end of its name, and it's still an
   interpreter once an upgrade has deleted it. Its script's path means what it does to it: that
